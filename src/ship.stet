@@ -6,6 +6,9 @@
 pub const bow = 45.0
 pub const stern = -45.0
 
+// Forward of here the hull narrows to the bow.
+pub const shoulder = 35.0
+
 // In meters a second.
 pub const knot = 0.5144
 

@@ -1,0 +1,121 @@
+// The player's boat, and how it answers its engine, its rudder and the ship's wash.
+import ./motion { step }
+import ./ship { Ship, Speed }
+import ./wash { Gap }
+
+pub const half_length = 4.0
+
+pub const full_ahead = 20
+pub const full_rudder = 6
+
+// In meters a second, at full ahead.
+const top_speed = 11.5
+
+// How many seconds the hull takes to settle to a new speed, or to lose a sideways drift.
+const surge_lag = 2.5
+const drift_lag = 1.5
+
+// The sideways acceleration for each notch of rudder and each meter a second of speed.
+const rudder_bite = 0.038
+
+// The wash runs on a slant, so the bow also shoves the launch ahead, and the stern drags it aft.
+const wash_slant = 0.2
+
+// How fast the fenders throw the launch off the hull, in meters a second.
+const rebound = 1.5
+
+const notches_a_second = 3.0
+
+pub type Notch = Int where -full_ahead <= it <= full_ahead
+
+// The engine or the rudder: what the player has ordered, and how far the machinery has got.
+pub type Control { pub readonly order: Notch, pub readonly actual: F64 }
+  claim @actual.abs() <= 21.0
+
+fn Control.at(notch: Notch) -> Control { Control { order: notch, actual: F64(notch) } }
+
+fn Control.shift(edit self, notches: Int, lowest: Notch, highest: Notch) {
+  @order = (@order + notches).clamp(lowest, highest)
+}
+
+fn Control.follow(edit self) {
+  claim crept(old self, self)
+
+  @actual += (F64(@order) - @actual).clamp(-notches_a_second * step, notches_a_second * step)
+}
+
+// Says that one step took a control toward its order, and by no more than a sixteenth of a notch.
+spec fn crept(before: Control, after: Control) -> Bool {
+  lag = (F64(before.order) - before.actual).abs()
+  after.order == before.order
+    and (after.actual - before.actual).abs() <= 0.0625
+    and (F64(after.order) - after.actual).abs() <= max(lag - 0.05, 0.000001)
+}
+
+pub type Launch {
+  pub readonly along: F64,
+  pub readonly gap: Gap,
+  // Through the water, and not relative to the ship.
+  pub readonly speed: F64,
+  // Sideways, and positive away from the ship, as the rudder is.
+  pub readonly drift: F64 = 0.0,
+  pub readonly engine: Control,
+  pub readonly rudder: Control = Control.at(0),
+}
+
+// Returns a launch that's running straight and steady at this notch of the engine.
+pub fn Launch.new(along: F64, gap: Gap, notch: Notch) -> Launch {
+  Launch { along, gap, speed: steady_speed(F64(notch)), engine: Control.at(notch) }
+}
+
+// The speed that the launch settles to in open water.
+pub fn steady_speed(notch: F64) -> F64 { top_speed * notch / F64(full_ahead) }
+
+pub fn Launch.order_engine(edit self, notches: Int) {
+  claim identical(@engine.actual, old @engine.actual)
+
+  @engine.shift(notches, 0, full_ahead)
+}
+
+pub fn Launch.order_rudder(edit self, notches: Int) {
+  claim identical(@rudder.actual, old @rudder.actual)
+
+  @rudder.shift(notches, -full_rudder, full_rudder)
+}
+
+// Moves on by one step, and returns true if the launch struck the ship.
+pub fn Launch.advance(edit self, ship_speed: Speed) -> Bool {
+  claim crept(old @engine, @engine) and crept(old @rudder, @rudder)
+
+  @engine.follow()
+  @rudder.follow()
+
+  push = wash.push(@along, @gap, ship_speed)
+  @speed += ((steady_speed(@engine.actual) - @speed) / surge_lag + wash_slant * push) * step
+  @drift += (rudder_push(@rudder.actual, @speed) + push - @drift / drift_lag) * step
+  @along += (@speed - ship_speed) * step
+
+  // The launch stops at the shoals on one side. On the other is the hull, or else the ship's track,
+  // which the coxswain won't cross.
+  gap = @gap + @drift * step
+  @gap = gap.clamp(0.0, wash.widest_gap)
+  has_struck = gap < 0.0 and @is_beside_hull()
+  if gap != @gap {
+    @drift = if has_struck { rebound } else { 0.0 }
+  }
+
+  has_struck
+}
+
+fn Launch.is_beside_hull(self) -> Bool {
+  ship.stern - half_length < @along < ship.shoulder + half_length
+}
+
+// A rudder only bites on water that's flowing past it.
+fn rudder_push(notch: F64, speed: F64) -> F64 { rudder_bite * notch * speed }
+
+// A launch that keeps up with the ship is never trapped against it.
+pub proof fn full_rudder_beats_the_suction(mail_ship: Ship, along: F64, gap: Gap) {
+  claim rudder_push(F64(full_rudder), mail_ship.speed()) + wash.push(along, gap, mail_ship.speed())
+    > 0.1
+}
