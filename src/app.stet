@@ -1,11 +1,40 @@
 // Which screen the player is on. This module knows nothing about the terminal.
+import ./passage { Order, Passage }
 import ./ship { Ship }
 
-pub type App { pub readonly chosen: Ship = :petrel }
+pub type Scene = harbor | at_sea(Passage)
+
+pub type App {
+  pub readonly chosen: Ship = :petrel,
+  pub readonly scene: Scene = :harbor,
+  pub readonly is_paused: Bool = false,
+}
 
 pub fn App.new() -> App { App {} }
 
 // Moves down the list of ships, or up it if `by` is negative, and goes around at its ends.
 pub fn App.choose(edit self, by: Int) {
   @chosen = Ship.all[(Int(@chosen) + by).floor_mod(Ship.all.size)]
+}
+
+pub fn App.cast_off(edit self) {
+  @scene = :at_sea(Passage.new(@chosen))
+  @is_paused = false
+}
+
+pub fn App.return_to_harbor(edit self) { @scene = :harbor }
+
+pub fn App.toggle_pause(edit self) { @is_paused = not @is_paused }
+
+pub fn App.give(edit self, order: Order) {
+  if @is_paused { return }
+  if edit @scene is :at_sea(trip) { trip.give(order) }
+}
+
+pub fn App.advance(edit self) {
+  if @is_paused { return }
+  if edit @scene is :at_sea(trip) {
+    trip.advance()
+    if trip.is_over() { @scene = :harbor }
+  }
 }

@@ -25,5 +25,5 @@ pub fn draw(edit frame: Frame, chosen: Ship) {
     frame.put(left, top + 17 + row, line.pad_end(page_columns), Style { reverse: ship == chosen })
   }
 
-  frame.put(left, top + 21, "↑↓ choose a ship   Q quit", Style { dim: true })
+  frame.put(left, top + 21, "↑↓ choose a ship   Enter cast off   Q quit", Style { dim: true })
 }

@@ -1,7 +1,10 @@
 // A Session runs the view with no terminal.
+import ./passage { Passage }
 
 const up = "\x1b[A"
 const down = "\x1b[B"
+const right = "\x1b[C"
+const left = "\x1b[D"
 
 type Game { app: App = App.new(), session: ui.Session = ui.Session.new((80, 24)) }
 
@@ -16,10 +19,82 @@ fn Game.press(edit self, keys: Str) -> Text {
   @frame().text()
 }
 
+fn Game.wait(edit self, frames: Int) -> Text {
+  for _ in 0..frames {
+    @session.advance(40ms)
+    _ = @frame()
+  }
+
+  @frame().text()
+}
+
+fn Game.trip(self) -> Passage {
+  :at_sea(trip) = @app.scene else panic("the launch isn't at sea")
+  trip
+}
+
+fn at_sea() -> Game {
+  var game = Game {}
+  _ = game.press("\r")
+  game
+}
+
 test "the arrows choose a ship, and go around the list" {
   var game = Game {}
   expect game.press("").contains("> RMS Petrel")
   expect game.press(down).contains("> RMS Corinna")
   expect game.press(up + up).contains("> RMS Northern Star")
   expect game.press("s").contains("> RMS Petrel")
+}
+
+test "Enter casts off to meet the chosen ship, and Esc gives up" {
+  var game = Game {}
+  expect game.press("s\r").contains("RMS Corinna, 15.0 knots")
+  expect game.press("\x1b").contains("> RMS Corinna")
+}
+
+test "the arrows and their letters work the engine and the rudder" {
+  var game = at_sea()
+  _ = game.press(each(right + right + left + up + up + up + down, "ddawwws", "DDAWWWS"))
+  expect game.trip().launch.engine.order == 8 and game.trip().launch.rudder.order == -2
+  _ = game.press("c")
+  expect game.trip().launch.rudder.order == 0
+}
+
+test "the gauge shows an order at once, and the engine catching up later" {
+  var game = at_sea()
+  expect game.press("dddddd").contains("━━━━━━━━·····◆······· 14.5 kn")
+  expect game.wait(50).contains("━━━━━━━━━━━━━◆······· 14.5 kn")
+}
+
+test "the game keeps real time" {
+  var game = at_sea()
+  expect game.wait(250).contains("headland  936 m")
+  expect game.trip().seconds() == 10.0
+}
+
+test "nothing moves, and no order is taken, during a pause" {
+  var game = at_sea()
+  before = game.trip()
+  expect game.press("pdw").contains("Paused")
+  _ = game.wait(10)
+  expect game.trip() == before
+  _ = game.press("p")
+  _ = game.wait(10)
+  expect game.trip().steps == 20
+}
+
+test "a passage waits while the terminal is too small" {
+  var game = at_sea()
+  game.session.resize(each((79, 24), (80, 23)))
+  _ = game.frame()
+  expect game.wait(10).contains("at least 80 by 24") and game.trip().steps == 0
+  game.session.resize((80, 24))
+  expect game.wait(10).contains("ENGINE") and game.trip().steps > 0
+}
+
+test "a screen of any size can be drawn" (columns: u8, rows: u8) {
+  var game = at_sea()
+  game.session.resize((Int(columns), Int(rows)))
+  _ = game.frame()
 }

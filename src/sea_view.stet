@@ -1,0 +1,29 @@
+// The screen during a passage.
+import extra/tui { Frame, Style }
+import ./gauges_view
+import ./passage { Passage }
+
+const keys = "←→ engine  ↑↓ rudder  C center it  P pause  Esc give up  Q quit"
+
+pub fn draw(edit frame: Frame, trip: Passage, is_paused: Bool) {
+  draw_heading(edit frame, trip)
+  gauges_view.draw(edit frame, frame.columns - gauges_view.columns, 2, trip)
+  if is_paused {
+    frame.put(1, frame.rows - 2, "Paused. Press P to go on.", Style { bold: true })
+  }
+
+  frame.put(1, frame.rows - 1, keys, Style { dim: true })
+}
+
+fn draw_heading(edit frame: Frame, trip: Passage) {
+  name = "RMS {trip.ship.title}, {trip.ship.knots.to_fixed(1)} knots"
+  frame.put(1, 0, name.pad_end(32), Style { bold: true })
+
+  remaining = max(passage.headland - trip.distance_run(), 0.0)
+  style = Style { color: if remaining < 200.0 { :red } else { :usual } }
+  track = frame.columns - 50
+  done = (trip.distance_run() / passage.headland * F64(track)).to_int_clamped(0, track)
+  frame.append("━".repeat(done), style)
+  frame.append("·".repeat(track - done), Style { dim: true })
+  frame.append(" headland {remaining.to_fixed(0).pad_start(4)} m", style)
+}
