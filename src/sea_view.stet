@@ -2,12 +2,20 @@
 import extra/tui { Frame, Style }
 import ./gauges_view
 import ./passage { Passage }
+import ./plan_view
 
 const keys = "←→ engine  ↑↓ rudder  C center it  P pause  Esc give up  Q quit"
 
 pub fn draw(edit frame: Frame, trip: Passage, is_paused: Bool) {
   draw_heading(edit frame, trip)
-  gauges_view.draw(edit frame, frame.columns - gauges_view.columns, 2, trip)
+
+  // The heading, the message and the keys take a row each.
+  plan_rows = (frame.rows - 3) / 2
+  var plan = Frame.new((frame.columns, plan_rows))
+  plan_view.draw(edit plan, trip)
+  frame.put_frame(0, 1, plan)
+
+  gauges_view.draw(edit frame, frame.columns - gauges_view.columns, plan_rows + 1, trip)
   if is_paused {
     frame.put(1, frame.rows - 2, "Paused. Press P to go on.", Style { bold: true })
   }

@@ -1,0 +1,121 @@
+// The view from above, with the ship at the top and heading right.
+import extra/tui { Frame }
+import ./launch { Launch }
+import ./passage { Passage }
+import ./picture { Ink, Window }
+import ./ship { Ship }
+import ./wash
+
+const beam = 8.0
+const shore = 16.0
+
+pub fn draw(edit frame: Frame, trip: Passage) {
+  // The view stays on the ship until the launch nears its edge, and then follows the launch.
+  center = 0.0.clamp(trip.launch.along - 46.0, trip.launch.along + 46.0)
+  window = Window { left: center - 56.0, right: center + 56.0, top: -9.0, bottom: 18.0 }
+  window.paint(edit frame, (along, out) => ink_at(trip, along, out))
+
+  for along in -60..=60 by 8 {
+    for out in [4.0, 9.0] { draw_current(edit frame, window, trip, F64(along), out) }
+  }
+
+  if center > 90.0 {
+    window.label(edit frame, window.left, -4.0, " ← the ship ", :white, :sea)
+  }
+
+  if center < -90.0 {
+    window.label(edit frame, window.right - 17.0, -4.0, " the ship → ", :white, :sea)
+  }
+}
+
+fn draw_current(edit frame: Frame, window: Window, trip: Passage, along: F64, out: F64) {
+  push = wash.push(along, out, trip.ship.speed())
+  is_under_launch =
+    (along - trip.launch.along).abs() < 6.0 and (out - trip.launch.gap - 1.0).abs() < 3.5
+  if push.abs() < 0.12 or is_under_launch { return }
+  window.label(edit frame, along, out, if push > 0.0 { "↓" } else { "↑" }, :foam, tint(push))
+}
+
+fn ink_at(trip: Passage, along: F64, out: F64) -> Ink {
+  // The land and the water slide past, since the view moves with the ship. The headland comes level
+  // with the hatch as the passage ends.
+  course = along + trip.distance_run() - trip.ship.hatch
+  launch_ink(trip.launch, along, out)
+    else ship_ink(trip.ship, along, out)
+    else land_ink(course, out)
+    else water_ink(trip, course, along, out)
+}
+
+fn launch_ink(boat: Launch, along: F64, out: F64) -> Ink? {
+  forward = along - boat.along
+  across = out - boat.gap - 1.35 - forward * boat.drift / 12.0
+  if forward.abs() <= launch.half_length and across.abs() <= 1.35 {
+    return if forward > 1.2 { :white } else { :launch }
+  }
+
+  is_in_wake = -launch.half_length - boat.speed < forward < 0.0 and across.abs() < 0.7
+  if is_in_wake { :foam } else { none }
+}
+
+fn ship_ink(mail_ship: Ship, along: F64, out: F64) -> Ink? {
+  across = (out + beam / 2.0).abs()
+  inside = half_breadth(along) - across
+  if inside <= 0.0 { return none }
+  if out > -2.6 and (along - mail_ship.hatch).abs() < 2.8 { return :lamp }
+  if inside < 1.2 { return :plating }
+  if across < 1.4 and [-14.0, -2.0, 10.0].any(funnel => (along - funnel).abs() < 2.1) {
+    return :red
+  }
+
+  if -26.0 < along < 22.0 { :white } else { :planks }
+}
+
+fn half_breadth(along: F64) -> F64 {
+  bow_taper = max(along - ship.shoulder + 3.0, 0.0) / (ship.bow - ship.shoulder + 3.0)
+  stern_taper = max(ship.stern + 4.0 - along, 0.0) / 4.0
+  beam / 2.0 * (1.0 - bow_taper.powi(2) - stern_taper.powi(4))
+}
+
+fn land_ink(course: F64, out: F64) -> Ink? {
+  to_headland = (course - passage.headland).abs()
+  if to_headland < 0.8 and out > 0.0 {
+    // A line of buoys runs out from the lighthouse.
+    return if (out * 1.2).sin() > 0.0 { :red } else { :white }
+  }
+
+  if to_headland < 40.0 and out > shore - 1.0 { return :cliff }
+  inland = out - shore - 0.9 * (course / 17.0).sin() * (course / 41.0).sin()
+  if inland > 1.2 { :grass } else if inland > 0.0 { :sand } else { none }
+}
+
+fn water_ink(trip: Passage, course: F64, along: F64, out: F64) -> Ink {
+  texture = (course * 0.45 + 9.0 * (out * 1.7).sin()).sin() * (course * 0.13 + out).sin()
+  across = (out + beam / 2.0).abs()
+  from_crest = (across - (ship.bow + 2.0 - along) * 0.62).abs()
+  is_bow_wave = 20.0 < along < ship.bow + 3.0 and from_crest < 0.9 + 0.7 * texture
+  is_wake = along < ship.stern + 2.0 and across < 2.6 and texture > -0.3
+  if is_bow_wave or is_wake { return :foam }
+
+  ink = tint(wash.push(along, out.clamp(0.0, wash.widest_gap), trip.ship.speed()))
+  if ink is :sea and texture > 0.7 { :ripple } else { ink }
+}
+
+// The water is lighter where it pushes and darker where it pulls.
+fn tint(push: F64) -> Ink {
+  if push >= 0.12 { :heaped } else if push <= -0.12 { :hollow } else { :sea }
+}
+
+test "the hatch and the launch are drawn where they are" {
+  trip = Passage.new(each(Ship.all))
+  expect ink_at(trip, trip.ship.hatch, -0.5) == :lamp
+  expect ink_at(trip, trip.ship.hatch + 4.0, -0.5) == :plating
+  expect ink_at(trip, trip.launch.along, trip.launch.gap + 1.0) == :launch
+}
+
+test "the arrows point away from the bow and toward the stern" {
+  var frame = Frame.new((80, 10))
+  draw(edit frame, Passage.new(:corinna))
+  row = frame.text().lines()[4]
+  (aft, forward) = row.cut_text("↓")
+  expect aft.contains("↑") and forward is some(rest) and not rest.contains("↑")
+}
