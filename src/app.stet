@@ -1,4 +1,5 @@
 // Which screen the player is on. This module knows nothing about the terminal.
+import random
 import ./passage { Order, Passage }
 import ./ship { Ship }
 
@@ -8,9 +9,11 @@ pub type App {
   pub readonly chosen: Ship = :petrel,
   pub readonly scene: Scene = :harbor,
   pub readonly is_paused: Bool = false,
+  // Gives each passage a swell of its own.
+  rng: random.Rng,
 }
 
-pub fn App.new() -> App { App {} }
+pub fn App.new(seed: u64) -> App { App { rng: random.new(seed) } }
 
 // Moves down the list of ships, or up it if `by` is negative, and goes around at its ends.
 pub fn App.choose(edit self, by: Int) {
@@ -18,7 +21,7 @@ pub fn App.choose(edit self, by: Int) {
 }
 
 pub fn App.cast_off(edit self) {
-  @scene = :at_sea(Passage.new(@chosen))
+  @scene = :at_sea(Passage.new(@chosen, @rng.next()))
   @is_paused = false
 }
 

@@ -4,6 +4,10 @@ import ./ship { Ship, Speed }
 import ./wash { Gap }
 
 pub const half_length = 4.0
+pub const half_beam = 0.85
+
+// The height of the deck above the water.
+pub const freeboard = 0.6
 
 pub const full_ahead = 20
 pub const full_rudder = 6

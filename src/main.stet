@@ -30,7 +30,7 @@ fn run_on_screen(edit app: App) -> ui.Ending {
 
 fn main() -> u8 {
   _ = cli.read<Options>("mailship") catch e { return cli.report(e) }
-  var app = App.new()
+  var app = App.new(Random.bytes(8).load_le64(0))
   ending = run_on_screen(edit app) catch e {
     return io.report(1, "mailship: can't use the terminal: {e}")
   }

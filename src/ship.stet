@@ -12,11 +12,12 @@ pub const shoulder = 35.0
 // In meters a second.
 pub const knot = 0.5144
 
-// `hatch` is how far along the hull the middle of the mail hatch is.
-pub table Ship  | title: Str      | knots: F64 | hatch: F64 | remark: Str {
-  petrel        | "Petrel"        | 12.5       | -8.0       | "hatch amidships"
-  corinna       | "Corinna"       | 15.0       | 20.0       | "hatch in the bow wave"
-  northern_star | "Northern Star" | 18.0       | -20.0      | "hatch in the suction"
+// `hatch` is how far along the hull the middle of the mail hatch is. `waves` is the farthest that
+// the launch rises on the day that this ship calls, and `roll` is the same for the hatch.
+pub table Ship  | title: Str      | knots: F64 | hatch: F64 | waves: F64 | roll: F64 | remark: Str {
+  petrel        | "Petrel"        | 12.5       | -8.0       | 1.0        | 0.45      | "easy swell, hatch amidships"
+  corinna       | "Corinna"       | 15.0       | 20.0       | 1.2        | 0.6       | "lively sea, hatch in the bow wave"
+  northern_star | "Northern Star" | 18.0       | -20.0      | 1.4        | 0.75      | "heavy sea, hatch in the suction"
 }
 
 pub type Speed = F64 where 0.0 <= it <= 12.0

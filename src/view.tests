@@ -6,7 +6,7 @@ const down = "\x1b[B"
 const right = "\x1b[C"
 const left = "\x1b[D"
 
-type Game { app: App = App.new(), session: ui.Session = ui.Session.new((80, 24)) }
+type Game { app: App = App.new(1), session: ui.Session = ui.Session.new((80, 24)) }
 
 fn Game.frame(edit self) -> tui.Frame {
   edit app = @app
