@@ -1,0 +1,85 @@
+// A sack in the air, from the hands that swing it to wherever it comes down.
+import ./decks { Decks, Vessel }
+import ./launch
+import ./motion { Body, Vector, step }
+
+const gravity = 9.81
+
+// A sack leaves the thrower's hands this far above the deck.
+const hand_height = 1.0
+
+// A sack that's further than this below the launch's deck has gone down beside it, and not onto it.
+const deck_depth = 0.35
+
+// How fast a sack comes back off the ship's plating, in meters a second.
+const rebound = 0.6
+
+pub type Landing = aboard(Vessel) | water
+
+// Returns the sack as it leaves the thrower's hands.
+//
+// The thrower aims at where the other deck is now, with a swing that would be perfect if both
+// vessels stood still. But the sack also takes the velocity of the deck that it leaves, and the
+// other deck moves on. Allowing for those two is the player's job.
+pub fn release(from: Vessel, now: Decks) -> Body {
+  thrower = now.of(from)
+  hands = thrower.at.plus(Vector { up: hand_height })
+  target = match from {
+    :launch => now.hatch.at.plus(Vector { up: decks.hatch_height / 2.0 })
+    :ship => now.launch.at
+  }
+
+  Body { at: hands, velocity: thrower.velocity.plus(swing(target.minus(hands))) }
+}
+
+// Returns the velocity that carries a sack this far. A longer throw stays up for longer.
+fn swing(distance: Vector) -> Vector {
+  seconds = 0.55 + 0.07 * distance.out.abs()
+  distance.times(1.0 / seconds).plus(Vector { up: gravity * seconds / 2.0 })
+}
+
+// Returns the sack after it has fallen freely for this long.
+pub fn coast(sack: Body, seconds: F64) -> Body {
+  velocity = sack.velocity.minus(Vector { up: gravity * seconds })
+  Body { at: sack.at.plus(sack.velocity.plus(velocity).times(seconds / 2.0)), velocity }
+}
+
+// Moves the sack on by one step, and returns where it has landed, or none if it's still in the air.
+// `now` is the decks at the end of that step.
+pub fn advance(edit sack: Body, now: Decks) -> Landing? {
+  // A sack is taken aboard only where the deck is at that moment, and is soaked only in the sea.
+  claim (result == some(:aboard(:ship))) == is_in_hatch(coast(old sack, step).at, now.hatch.at)
+  claim if result == some(:aboard(:launch)) { is_on_deck(sack.at, now.launch.at) }
+  claim if result == some(:water) { sack.at.up <= now.sea() }
+
+  // It doesn't fall through the launch's deck, or fly on under the water.
+  claim if is_on_deck(sack.at, now.launch.at) { result is some(:aboard(_)) }
+  claim if sack.at.up <= now.sea() { result is not none }
+
+  sack = coast(sack, step)
+  if sack.at.out < 0.0 {
+    from_sill = sack.at.minus(now.hatch.at)
+    is_level = from_sill.along.abs() <= decks.hatch_half_width
+    if is_level and 0.0 <= from_sill.up <= decks.hatch_height { return :aboard(:ship) }
+    sack.at.out = 0.0
+    sack.velocity.out = rebound
+  }
+
+  from_deck = sack.at.minus(now.launch.at)
+  is_over_deck =
+    from_deck.along.abs() <= launch.half_length and from_deck.out.abs() <= launch.half_beam
+  if is_over_deck and -deck_depth <= from_deck.up <= 0.0 { return :aboard(:launch) }
+  if sack.at.up <= now.sea() { :water } else { none }
+}
+
+// The hatch is 5 m wide and 1.9 m high.
+spec fn is_in_hatch(sack: Vector, sill: Vector) -> Bool {
+  sack.out < 0.0 and (sack.along - sill.along).abs() <= 2.5 and 0.0 <= sack.up - sill.up <= 1.9
+}
+
+// The launch's deck is 8 m long and 1.7 m wide.
+spec fn is_on_deck(sack: Vector, deck: Vector) -> Bool {
+  (sack.along - deck.along).abs() <= 4.0
+    and (sack.out - deck.out).abs() <= 0.85
+    and -0.35 <= sack.up - deck.up <= 0.0
+}
