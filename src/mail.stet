@@ -1,0 +1,114 @@
+// Where every sack is, and the receipt that accounts for them.
+import ./decks { Decks, Vessel }
+import ./flight
+import ./motion { Body }
+
+pub type Place = aboard(Vessel) | air | water
+
+// `from` is the vessel that brought the sack.
+pub data Sack { label: Text, from: Vessel, place: Place }
+
+pub fn Sack.is_waiting(self) -> Bool { @place == :aboard(@from) }
+
+// The sacks go up and come down by turns.
+const labels: List<Text> = [
+  "Letters", "Newspapers", "Parcels", "Medicines", "Knitted socks", "Pension money",
+  "Postcards", "Seed catalogs", "Smoked herring", "School books", "Tax returns", "Tea",
+]
+
+pub const sack_count = 12
+
+pub data Airborne { index: Size, body: Body }
+
+pub type Mail { pub readonly sacks: List<Sack>, pub readonly airborne: Airborne? = none }
+  // No sack appears or vanishes.
+  claim @sacks.size == sack_count
+  // The only sack that's neither on a vessel nor in the water is the one that's being flown.
+  claim if @airborne is some(flying) { flying.index < @sacks.size }
+  claim every i in 0..@sacks.size {
+    (@sacks[i].place is :air) == (@airborne is some(flying) and flying.index == i)
+  }
+
+pub fn Mail.new() -> Mail {
+  claim every sack in result.sacks { sack.is_waiting() }
+
+  Mail {
+    sacks: List.filled_by(sack_count, index => {
+      from: Vessel = if index % 2 == 0 { :launch } else { :ship }
+      Sack { label: labels[index], from, place: :aboard(from) }
+    }),
+  }
+}
+
+// Says that these are the same sacks, and that none that was exchanged or soaked has moved since.
+pub spec fn follows(before: [Sack], after: [Sack]) -> Bool {
+  after.size == before.size and every i in 0..before.size {
+    after[i].label == before[i].label
+      and after[i].from == before[i].from
+      and (after[i].place == before[i].place or before[i].place is :air or before[i].is_waiting())
+  }
+}
+
+// The sack that will be tossed next.
+pub fn Mail.next(self) -> read Sack? { @sacks.first_where(sack => sack.is_waiting()) }
+
+pub fn Mail.toss(edit self, now: Decks) {
+  require @airborne is none, @next() is not none
+
+  claim follows(old @sacks, @sacks)
+  claim @airborne is some(flying)
+    and (old @sacks)[flying.index].is_waiting()
+    and identical(flying.body, flight.release(@sacks[flying.index].from, now))
+
+  index = @sacks.find_where(sack => sack.is_waiting()) else panic("no sack is waiting")
+  @sacks[index].place = :air
+  @airborne = Airborne { index, body: flight.release(@sacks[index].from, now) }
+}
+
+// Moves the sack that's in the air on by one step, and returns it if it has landed.
+pub fn Mail.advance(edit self, now: Decks) -> Sack? {
+  claim follows(old @sacks, @sacks)
+  claim every i in 0..sack_count {
+    @sacks[i] == (old @sacks)[i] or (old @sacks)[i].place is :air
+  }
+
+  edit flying = @airborne else return none
+  index = flying.index
+  @sacks[index].place = match try flight.advance(edit flying.body, now) {
+    :aboard(vessel) => :aboard(vessel)
+    :water => :water
+  }
+
+  @airborne = none
+  @sacks[index]
+}
+
+// Knocks the last of the island's sacks off the launch, and returns it, unless they've all gone.
+pub fn Mail.spill(edit self) -> Sack? {
+  claim follows(old @sacks, @sacks) and identical(@airborne, old @airborne)
+
+  index = try @sacks.find_last_where(sack => sack.from is :launch and sack.is_waiting())
+  @sacks[index].place = :water
+  @sacks[index]
+}
+
+pub data Receipt { exchanged: List<Sack>, soaked: List<Sack>, missed: List<Sack> }
+
+pub fn Mail.receipt(self) -> Receipt {
+  proved require @airborne is none
+
+  claim result.exchanged.size + result.soaked.size + result.missed.size == sack_count
+  claim every sack in @sacks {
+    result.exchanged.has(sack) or result.soaked.has(sack) or result.missed.has(sack)
+  }
+
+  claim every sack in result.exchanged { sack.place is :aboard(vessel) and vessel != sack.from }
+  claim every sack in result.soaked { sack.place is :water }
+  claim every sack in result.missed { sack.place == :aboard(sack.from) }
+
+  Receipt {
+    exchanged: @sacks.filter(sack => sack.place is :aboard(_) and not sack.is_waiting()),
+    soaked: @sacks.filter(sack => sack.place is :water),
+    missed: @sacks.filter(sack => sack.is_waiting()),
+  }
+}

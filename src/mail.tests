@@ -1,0 +1,55 @@
+import ./motion { Vector }
+
+// Two decks that stay where they are, though the thrower on the launch may be rising.
+fn alongside(rising: F64 = 0.0, out: F64 = 4.0) -> Decks {
+  Decks {
+    launch: Body { at: Vector { out, up: 0.6 }, velocity: Vector { up: rising } },
+    hatch: Body { at: Vector { up: decks.sill } },
+  }
+}
+
+fn Mail.fly(edit self, now: Decks) -> Sack {
+  @toss(now)
+  loop {
+    if @advance(now) is some(sack) { return sack }
+  }
+}
+
+fn names(sacks: [Sack]) -> List<Text> { sacks.map(sack => sack.label) }
+
+test "six sacks go up and six come down, by turns" {
+  var mail = Mail.new()
+  for _ in 0..6 {
+    expect mail.fly(alongside()).place == :aboard(:ship)
+    expect mail.fly(alongside()).place == :aboard(:launch)
+  }
+
+  expect mail.next() is none and names(mail.receipt().exchanged) == labels
+}
+
+test "the receipt tells exchanged, soaked and missed apart" {
+  var mail = Mail.new()
+  expect mail.fly(alongside(rising: 3.0)).place == :water
+  _ = mail.fly(alongside())
+  expect mail.spill()?.label == "Tax returns"
+
+  receipt = mail.receipt()
+  expect names(receipt.exchanged) == ["Newspapers"]
+  expect names(receipt.soaked) == ["Letters", "Tax returns"]
+  expect receipt.missed.size == 9
+}
+
+test "a sack that drops back aboard is tossed again" {
+  var mail = Mail.new()
+  expect mail.fly(alongside(rising: 3.0, out: 0.9)).is_waiting()
+  expect mail.next()?.label == "Letters"
+}
+
+test "only the island's sacks that are still in the launch can be spilled" {
+  var mail = Mail.new()
+  _ = mail.fly(alongside())
+  _ = mail.fly(alongside())
+  mail.toss(alongside())
+  for _ in 0..4 { expect mail.spill() is not none }
+  expect mail.spill() is none and mail.sacks[2].place == :air
+}
