@@ -1,6 +1,8 @@
 // The launch's instruments.
 import extra/tui { Frame, Style }
+import ./decks { Vessel }
 import ./launch { Control }
+import ./mail { Sack }
 import ./passage { Passage }
 import ./ship
 
@@ -21,13 +23,41 @@ pub fn draw(edit frame: Frame, left: Int, top: Int, trip: Passage) {
   frame.append(describe_push(trip.push()), push_style(trip.push()))
 
   frame.put(left, top + 4, " HATCH  ", faint)
-  frame.append(describe_hatch(trip.distance_to_hatch()), Style {})
+  distance = trip.distance_to_hatch()
+  frame.append(describe_hatch(distance), reach_style(distance.abs() <= passage.reach_along))
 
   frame.put(left, top + 5, " PACE   ", faint)
   frame.append(describe_pace(trip.pace() / ship.knot), Style {})
 
   frame.put(left, top + 6, " GAP    ", faint)
-  frame.append(describe_gap(trip.launch.gap, trip.launch.drift), Style {})
+  gap = trip.launch.gap
+  style = if gap < 1.0 {
+    Style { color: :red, bold: true }
+  } else {
+    reach_style(gap <= passage.reach_out)
+  }
+
+  frame.append(describe_gap(gap, trip.launch.drift), style)
+
+  frame.put(left, top + 8, " OURS   ", faint)
+  append_sacks(edit frame, trip.mail.sacks, :launch)
+  frame.put(left, top + 9, " THEIRS ", faint)
+  append_sacks(edit frame, trip.mail.sacks, :ship)
+}
+
+fn reach_style(is_in_reach: Bool) -> Style {
+  Style { color: if is_in_reach { :green } else { :usual } }
+}
+
+fn append_sacks(edit frame: Frame, sacks: [Sack], from: Vessel) {
+  for sack in sacks.filter(sack => sack.from == from) {
+    match sack.place {
+      :aboard(_) if sack.is_waiting() => frame.append("■ ", Style { color: :yellow })
+      :aboard(_) => frame.append("✓ ", Style { color: :green, bold: true })
+      :air => frame.append("□ ", Style { color: :yellow })
+      :water => frame.append("≈ ", Style { color: :cyan })
+    }
+  }
 }
 
 fn ordered_knots(trip: Passage) -> F64 {

@@ -1,6 +1,8 @@
 // One run beside a ship, from the meeting to the headland.
 import ./decks { Decks }
+import ./flight
 import ./launch { Launch }
+import ./mail { Mail, Receipt, Sack }
 import ./motion { Body, Vector }
 import ./ship { Ship }
 import ./swell { Swell }
@@ -9,13 +11,31 @@ import ./wash
 // In meters, from where the launch meets the ship.
 pub const headland = 1000.0
 
-pub type Order = faster | slower | steer_in | steer_out | center_rudder
+// How near the hatch the launch has to be for a toss, in meters.
+pub const reach_along = 4.0
+pub const reach_out = 6.0
+
+// In steps. The crew take two seconds to bring up a sack, and hold on for five after a strike.
+const fetching_time = 100
+const bracing_time = 250
+
+pub type Order = faster | slower | steer_in | steer_out | center_rudder | toss
+
+// Why a sack can't be tossed just now.
+pub type Refusal = past_headland | sack_in_air | no_sacks | not_level | too_far | fetching
+
+pub type Event = landed(Sack) | struck(spilled: Sack?)
+pub data News { event: Event, step: Size }
 
 pub type Passage {
   pub readonly ship: Ship,
   pub readonly launch: Launch,
   pub readonly steps: Size = 0,
+  pub readonly mail: Mail = Mail.new(),
+  pub readonly news: News? = none,
   swell: Swell,
+  fetching_until: Int = 0,
+  bracing_until: Int = 0,
 }
 
 // The launch starts ahead of the ship and going slowly, so the bow wave is the first thing it
@@ -28,7 +48,19 @@ pub fn Passage.seconds(self) -> F64 { motion.seconds(@steps) }
 
 pub fn Passage.distance_run(self) -> F64 { @ship.speed() * @seconds() }
 
-pub fn Passage.is_over(self) -> Bool { @distance_run() >= headland }
+fn Passage.is_past_headland(self) -> Bool { @distance_run() >= headland }
+
+// A sack that's in the air at the headland is given time to land.
+pub fn Passage.is_over(self) -> Bool {
+  @mail.airborne is none and (@is_past_headland() or @mail.next() is none)
+}
+
+pub fn Passage.receipt(self) -> Receipt? {
+  claim (result is not none) == @is_over()
+  claim if result is some(paper) { paper == @mail.receipt() }
+
+  if @is_over() { @mail.receipt() } else { none }
+}
 
 // Positive while the hatch is ahead of the launch.
 pub fn Passage.distance_to_hatch(self) -> F64 { @ship.hatch - @launch.along }
@@ -57,21 +89,52 @@ pub fn Passage.decks(self) -> Decks {
   }
 }
 
+pub fn Passage.refusal(self) -> Refusal? {
+  if @is_past_headland() { return :past_headland }
+  if @mail.airborne is not none { return :sack_in_air }
+  if @mail.next() is none { return :no_sacks }
+  if @distance_to_hatch().abs() > reach_along { return :not_level }
+  if @launch.gap > reach_out { return :too_far }
+  if @steps < @fetching_until { :fetching } else { none }
+}
+
 pub fn Passage.give(edit self, order: Order) {
+  claim mail.follows(old @mail.sacks, @mail.sacks)
+
+  // Nothing is thrown after the headland.
+  claim if @ship.speed() * motion.seconds(@steps) >= 1000.0 { identical(@mail, old @mail) }
+
+  // A toss that's allowed is made at once, from the decks as they are.
+  claim if order is :toss and (old self).refusal() is none {
+    @mail.airborne is some(flying)
+      and identical(flying.body, flight.release(@mail.sacks[flying.index].from, (old self).decks()))
+  }
+
   match order {
     :faster => @launch.order_engine(1)
     :slower => @launch.order_engine(-1)
     :steer_in => @launch.order_rudder(-1)
     :steer_out => @launch.order_rudder(1)
     :center_rudder => @launch.order_rudder(-@launch.rudder.order)
+    :toss => if @refusal() is none { @mail.toss(@decks()) }
   }
 }
 
 pub fn Passage.advance(edit self) {
   // The ship never waits.
   claim @ship == old @ship and @steps == old @steps + if (old self).is_over() { 0 } else { 1 }
+  claim mail.follows(old @mail.sacks, @mail.sacks)
 
   if @is_over() { return }
   @steps += 1
-  _ = @launch.advance(@ship.speed())
+
+  if @launch.advance(@ship.speed()) and @steps >= @bracing_until {
+    @news = News { event: :struck(@mail.spill()), step: @steps }
+    @bracing_until = @steps + bracing_time
+  }
+
+  if @mail.advance(@decks()) is some(sack) {
+    @news = News { event: :landed(sack), step: @steps }
+    @fetching_until = @steps + fetching_time
+  }
 }

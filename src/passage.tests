@@ -42,3 +42,76 @@ test "both decks rise and fall, and the sea never reaches the hatch" (mail_ship:
     expect heights.any(h => h > 0.4) and heights.any(h => h < -0.4)
   }
 }
+
+// A launch that's keeping pace with the Petrel, this far ahead of its hatch.
+fn alongside(ahead: F64 = 0.0, gap: wash.Gap = 4.0, seed: u64 = 0) -> Passage {
+  Passage { ..Passage.new(:petrel, seed), launch: Launch.new(Ship.petrel.hatch + ahead, gap, 11) }
+}
+
+fn Passage.run(edit self, steps: Int) {
+  for _ in 0..steps { @advance() }
+}
+
+fn Passage.soaked(self) -> Int { @mail.sacks.count(sack => sack.place is :water) }
+
+test "a toss is refused unless the launch is level with the hatch, and close" {
+  expect alongside(ahead: each(-4.0, 4.0), gap: 6.0).refusal() is none
+  expect alongside(ahead: each(-4.1, 4.1)).refusal() == :not_level
+
+  var trip = alongside(gap: 6.1)
+  trip.give(:toss)
+  expect trip.refusal() == :too_far and trip.mail == Mail.new()
+}
+
+test "one sack flies at a time, and the next takes two seconds to bring up" {
+  var trip = alongside()
+  trip.give(:toss)
+  trip.give(:toss)
+  expect trip.refusal() == :sack_in_air and trip.mail.next()?.label == "Newspapers"
+  while trip.mail.airborne is not none { trip.advance() }
+  trip.run(99)
+  expect trip.refusal() == :fetching
+  trip.run(1)
+  expect trip.refusal() is none
+}
+
+test "a strike spills one sack, and no more for five seconds" {
+  var trip = alongside(gap: 1.0)
+  for _ in 0..6 { trip.give(:steer_in) }
+  while trip.news is none { trip.advance() }
+  expect trip.soaked() == 1
+  trip.run(249)
+  expect trip.soaked() == 1
+  trip.run(150)
+  expect trip.soaked() == 2
+}
+
+test "a sack that's in the air at the headland lands before the receipt is written" {
+  var trip = Passage { ..alongside(), steps: 7775 }
+  trip.give(:toss)
+  trip.run(5)
+  expect trip.refusal() == :past_headland and trip.receipt() is none
+  trip.run(100)
+  expect trip.receipt() is some(paper) and paper.missed.size == 11
+}
+
+test "any passage ends, with every sack on the receipt" (
+  mail_ship: Ship,
+  seed: u64,
+  plays: List<(Order, u8)>,
+) {
+  var trip = Passage {
+    ..Passage.new(mail_ship, seed),
+    launch: Launch.new(mail_ship.hatch, 3.0, 13),
+  }
+
+  for (order, wait) in plays {
+    trip.give(order)
+    trip.run(Int(wait))
+  }
+
+  trip.run(7900)
+  paper = trip.receipt() else panic("it never ended")
+  listed = (paper.exchanged + paper.soaked + paper.missed).map(sack => sack.label)
+  expect listed.sorted() == Mail.new().sacks.map(sack => sack.label).sorted()
+}

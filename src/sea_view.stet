@@ -1,10 +1,11 @@
 // The screen during a passage.
 import extra/tui { Frame, Style }
 import ./gauges_view
+import ./messages_view
 import ./passage { Passage }
 import ./plan_view
 
-const keys = "←→ engine  ↑↓ rudder  C center it  P pause  Esc give up  Q quit"
+const keys = "←→ engine  ↑↓ rudder  C center it  Space toss  P pause  Esc give up  Q quit"
 
 pub fn draw(edit frame: Frame, trip: Passage, is_paused: Bool) {
   draw_heading(edit frame, trip)
@@ -16,10 +17,8 @@ pub fn draw(edit frame: Frame, trip: Passage, is_paused: Bool) {
   frame.put_frame(0, 1, plan)
 
   gauges_view.draw(edit frame, frame.columns - gauges_view.columns, plan_rows + 1, trip)
-  if is_paused {
-    frame.put(1, frame.rows - 2, "Paused. Press P to go on.", Style { bold: true })
-  }
-
+  message = if is_paused { messages_view.paused() } else { messages_view.describe(trip) }
+  frame.put_row(1, frame.rows - 2, [message])
   frame.put(1, frame.rows - 1, keys, Style { dim: true })
 }
 

@@ -53,6 +53,7 @@ fn handle_sea(edit app: App) {
   if is_pressed(:up, 'w') { app.give(:steer_in) }
   if is_pressed(:down, 's') { app.give(:steer_out) }
   if is_letter_pressed('c') { app.give(:center_rudder) }
+  if ui.is_pressed(:char(' ')) { app.give(:toss) }
   if is_letter_pressed('p') { app.toggle_pause() }
   if ui.is_pressed(:escape) { app.return_to_harbor() }
 

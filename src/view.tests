@@ -98,3 +98,9 @@ test "a screen of any size can be drawn" (columns: u8, rows: u8) {
   game.session.resize((Int(columns), Int(rows)))
   _ = game.frame()
 }
+
+test "Space does nothing away from the hatch, and the screen says why" {
+  var game = at_sea()
+  screen = game.press(" ")
+  expect screen.contains("Get level with the hatch") and screen.contains("OURS   ■ ■ ■ ■ ■ ■")
+}

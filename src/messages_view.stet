@@ -1,0 +1,59 @@
+// The line that tells the player what has just happened, or else what to do next.
+import extra/tui { Color, Run, Style }
+import ./mail { Sack }
+import ./motion
+import ./passage { Event, Passage, Refusal }
+
+// As long as the crew take to bring up the next sack.
+const news_seconds = 2.0
+
+pub fn paused() -> Run { loud("Paused. Press P to go on.", :usual) }
+
+pub fn describe(trip: Passage) -> Run {
+  if trip.news is some(news) and motion.seconds(trip.steps - news.step) < news_seconds {
+    return describe_event(news.event)
+  }
+
+  if trip.refusal() is some(refusal) { return Run { text: advice(refusal) } }
+  sack = trip.mail.next() else panic("a toss is allowed with no sack")
+  match sack.from {
+    :launch => Run { text: "{sack.label} ready. Space swings the sack up to the hatch." }
+    :ship => Run { text: "{sack.label} ready. Space calls the sack down to the launch." }
+  }
+}
+
+table advice(refusal: Refusal) -> Str {
+  :past_headland => "The headland! That's the last sack."
+  :sack_in_air   => "Sack away!"
+  :no_sacks      => "That's all the mail."
+  :not_level     => "Get level with the hatch, and match the ship's speed."
+  :too_far       => "Too far out to throw. Edge in toward the hull."
+  :fetching      => "They're bringing up the next sack."
+}
+
+fn describe_event(event: Event) -> Run {
+  match event {
+    :landed(sack) => describe_landing(sack)
+    :struck(some(sack)) => loud("Crunch! You hit the hull. {sack.label} knocked overboard.", :red)
+    :struck(none) => loud("Crunch! You hit the hull.", :red)
+  }
+}
+
+fn describe_landing(sack: Sack) -> Run {
+  match sack.place {
+    :aboard(_) if sack.is_waiting() => loud("{sack.label} fell back aboard. Try again.", :yellow)
+    :aboard(:ship) => loud("{sack.label} safe in the hatch!", :green)
+    :aboard(:launch) => loud("{sack.label} safe in the launch!", :green)
+    :water => loud("Splash! {sack.label} in the sea.", :cyan)
+    :air => panic("a sack that has landed is in the air")
+  }
+}
+
+fn loud(text: Str, color: Color) -> Run { Run { text, style: Style { color, bold: true } } }
+
+test "a landing is told by where the sack ended up" {
+  tea = Sack { label: "Tea", from: :launch, place: :water }
+  expect describe_landing(tea).text == "Splash! Tea in the sea."
+  expect describe_landing(Sack { ..tea, place: :aboard(:ship) }).text == "Tea safe in the hatch!"
+  expect describe_landing(Sack { ..tea, place: :aboard(:launch) }).text.contains("fell back")
+}
