@@ -1,9 +1,10 @@
 // Which screen the player is on. This module knows nothing about the terminal.
 import random
+import ./mail { Receipt }
 import ./passage { Order, Passage }
 import ./ship { Ship }
 
-pub type Scene = harbor | at_sea(Passage)
+pub type Scene = harbor | at_sea(Passage) | finished(Receipt)
 
 pub type App {
   pub readonly chosen: Ship = :petrel,
@@ -38,6 +39,6 @@ pub fn App.advance(edit self) {
   if @is_paused { return }
   if edit @scene is :at_sea(trip) {
     trip.advance()
-    if trip.is_over() { @scene = :harbor }
+    if trip.receipt() is some(receipt) { @scene = :finished(receipt) }
   }
 }

@@ -4,6 +4,7 @@ import extra/tui
 import ./app { App }
 import ./harbor_view
 import ./motion
+import ./receipt_view
 import ./sea_view
 
 const min_columns = 80
@@ -30,6 +31,7 @@ fn draw(edit frame: tui.Frame, app: App) {
   match app.scene {
     :harbor => harbor_view.draw(edit frame, app.chosen)
     :at_sea(trip) => sea_view.draw(edit frame, trip, app.is_paused)
+    :finished(receipt) => receipt_view.draw(edit frame, app.chosen, receipt)
   }
 }
 
@@ -37,6 +39,8 @@ fn handle_input(edit app: App) {
   match app.scene {
     :harbor => handle_harbor(edit app)
     :at_sea(_) => handle_sea(edit app)
+    // Space isn't used here, since a toss that came a moment too late would dismiss the receipt.
+    :finished(_) => if ui.is_pressed(:enter) or ui.is_pressed(:escape) { app.return_to_harbor() }
   }
 }
 

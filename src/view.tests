@@ -104,3 +104,14 @@ test "Space does nothing away from the hatch, and the screen says why" {
   screen = game.press(" ")
   expect screen.contains("Get level with the hatch") and screen.contains("OURS   ■ ■ ■ ■ ■ ■")
 }
+
+test "the receipt appears at the headland, and stays until Enter" {
+  var game = Game {}
+  _ = game.press("w\r")
+  while game.app.scene is :at_sea(_) { game.app.advance() }
+  screen = game.press(" ")
+  expect screen.contains("Alongside RMS Northern Star")
+  expect screen.contains("EXCHANGED 0             SOAKED 0                MISSED 12")
+  expect screen.contains("↑ Letters") and screen.contains("↓ Tea")
+  expect game.press("\r").contains("> RMS Northern Star")
+}
