@@ -23,8 +23,7 @@ pub fn draw(edit frame: Frame, left: Int, top: Int, trip: Passage) {
   frame.append(describe_push(trip.push()), push_style(trip.push()))
 
   frame.put(left, top + 4, " HATCH  ", faint)
-  distance = trip.distance_to_hatch()
-  frame.append(describe_hatch(distance), reach_style(distance.abs() <= passage.reach_along))
+  frame.append(describe_hatch(trip.distance_to_hatch()), reach_style(trip.is_level()))
 
   frame.put(left, top + 5, " PACE   ", faint)
   frame.append(describe_pace(trip.pace() / ship.knot), Style {})

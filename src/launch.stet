@@ -111,7 +111,7 @@ pub fn Launch.advance(edit self, ship_speed: Speed) -> Bool {
   has_struck
 }
 
-fn Launch.is_beside_hull(self) -> Bool {
+pub fn Launch.is_beside_hull(self) -> Bool {
   ship.stern - half_length < @along < ship.shoulder + half_length
 }
 

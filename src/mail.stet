@@ -1,7 +1,7 @@
 // Where every sack is, and the receipt that accounts for them.
 import ./decks { Decks, Vessel }
 import ./flight
-import ./motion { Body }
+import ./motion { Body, Vector }
 
 pub type Place = aboard(Vessel) | air | water
 
@@ -53,7 +53,7 @@ pub spec fn follows(before: [Sack], after: [Sack]) -> Bool {
 pub fn Mail.next(self) -> read Sack? { @sacks.first_where(sack => sack.is_waiting()) }
 
 pub fn Mail.toss(edit self, now: Decks) {
-  require @airborne is none, @next() is not none
+  proved require @airborne is none, @next() is not none
 
   claim follows(old @sacks, @sacks)
   claim @airborne is some(flying)
@@ -65,8 +65,8 @@ pub fn Mail.toss(edit self, now: Decks) {
   @airborne = Airborne { index, body: flight.release(@sacks[index].from, now) }
 }
 
-// Moves the sack that's in the air on by one step, and returns it if it has landed.
-pub fn Mail.advance(edit self, now: Decks) -> Sack? {
+// Moves the sack that's in the air on by one step, and if it has landed, returns it and the spot.
+pub fn Mail.advance(edit self, now: Decks) -> (Sack, Vector)? {
   claim follows(old @sacks, @sacks)
   claim every i in 0..sack_count {
     @sacks[i] == (old @sacks)[i] or (old @sacks)[i].place is :air
@@ -74,13 +74,15 @@ pub fn Mail.advance(edit self, now: Decks) -> Sack? {
 
   edit flying = @airborne else return none
   index = flying.index
-  @sacks[index].place = match try flight.advance(edit flying.body, now) {
+  landing = try flight.advance(edit flying.body, now)
+  spot = flying.body.at
+  @sacks[index].place = match landing {
     :aboard(vessel) => :aboard(vessel)
     :water => :water
   }
 
   @airborne = none
-  @sacks[index]
+  (@sacks[index], spot)
 }
 
 // Knocks the last of the island's sacks off the launch, and returns it, unless they've all gone.

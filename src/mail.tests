@@ -1,5 +1,3 @@
-import ./motion { Vector }
-
 // Two decks that stay where they are, though the thrower on the launch may be rising.
 fn alongside(rising: F64 = 0.0, out: F64 = 4.0) -> Decks {
   Decks {
@@ -11,7 +9,7 @@ fn alongside(rising: F64 = 0.0, out: F64 = 4.0) -> Decks {
 fn Mail.fly(edit self, now: Decks) -> Sack {
   @toss(now)
   loop {
-    if @advance(now) is some(sack) { return sack }
+    if @advance(now) is some((sack, _)) { return sack }
   }
 }
 

@@ -33,7 +33,7 @@ table advice(refusal: Refusal) -> Str {
 
 fn describe_event(event: Event) -> Run {
   match event {
-    :landed(sack) => describe_landing(sack)
+    :landed(sack, _) => describe_landing(sack)
     :struck(some(sack)) => loud("Crunch! You hit the hull. {sack.label} knocked overboard.", :red)
     :struck(none) => loud("Crunch! You hit the hull.", :red)
   }

@@ -12,7 +12,7 @@ import ./wash
 pub const headland = 1000.0
 
 // How near the hatch the launch has to be for a toss, in meters.
-pub const reach_along = 4.0
+const reach_along = 4.0
 pub const reach_out = 6.0
 
 // In steps. The crew take two seconds to bring up a sack, and hold on for five after a strike.
@@ -24,7 +24,7 @@ pub type Order = faster | slower | steer_in | steer_out | center_rudder | toss
 // Why a sack can't be tossed just now.
 pub type Refusal = past_headland | sack_in_air | no_sacks | not_level | too_far | fetching
 
-pub type Event = landed(Sack) | struck(spilled: Sack?)
+pub type Event = landed(Sack, at: Vector) | struck(spilled: Sack?)
 pub data News { event: Event, step: Size }
 
 pub type Passage {
@@ -65,6 +65,8 @@ pub fn Passage.receipt(self) -> Receipt? {
 // Positive while the hatch is ahead of the launch.
 pub fn Passage.distance_to_hatch(self) -> F64 { @ship.hatch - @launch.along }
 
+pub fn Passage.is_level(self) -> Bool { @distance_to_hatch().abs() <= reach_along }
+
 // How fast the launch is gaining on the ship.
 pub fn Passage.pace(self) -> F64 { @launch.speed - @ship.speed() }
 
@@ -93,7 +95,7 @@ pub fn Passage.refusal(self) -> Refusal? {
   if @is_past_headland() { return :past_headland }
   if @mail.airborne is not none { return :sack_in_air }
   if @mail.next() is none { return :no_sacks }
-  if @distance_to_hatch().abs() > reach_along { return :not_level }
+  if not @is_level() { return :not_level }
   if @launch.gap > reach_out { return :too_far }
   if @steps < @fetching_until { :fetching } else { none }
 }
@@ -133,8 +135,8 @@ pub fn Passage.advance(edit self) {
     @bracing_until = @steps + bracing_time
   }
 
-  if @mail.advance(@decks()) is some(sack) {
-    @news = News { event: :landed(sack), step: @steps }
+  if @mail.advance(@decks()) is some((sack, at)) {
+    @news = News { event: :landed(sack, at), step: @steps }
     @fetching_until = @steps + fetching_time
   }
 }

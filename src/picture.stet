@@ -8,7 +8,9 @@ pub table Ink | code: u8 | is_solid: Bool {
   ripple      | 25       | false
   heaped      | 31       | false
   hollow      | 17       | false
-  foam        | 152      | false
+  foam        | 152      | true
+  sky         | 67       | false
+  sack        | 94       | true
   sand        | 180      | true
   grass       | 65       | true
   cliff       | 245      | true
@@ -16,7 +18,7 @@ pub table Ink | code: u8 | is_solid: Bool {
   planks      | 137      | true
   white       | 255      | true
   red         | 160      | true
-  lamp        | 220      | true
+  lamp        | 220      | false
   launch      | 208      | true
 }
 

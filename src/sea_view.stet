@@ -4,6 +4,7 @@ import ./gauges_view
 import ./messages_view
 import ./passage { Passage }
 import ./plan_view
+import ./section_view
 
 const keys = "←→ engine  ↑↓ rudder  C center it  Space toss  P pause  Esc give up  Q quit"
 
@@ -15,6 +16,10 @@ pub fn draw(edit frame: Frame, trip: Passage, is_paused: Bool) {
   var plan = Frame.new((frame.columns, plan_rows))
   plan_view.draw(edit plan, trip)
   frame.put_frame(0, 1, plan)
+
+  var section = Frame.new((frame.columns - gauges_view.columns, frame.rows - 3 - plan_rows))
+  section_view.draw(edit section, trip)
+  frame.put_frame(0, plan_rows + 1, section)
 
   gauges_view.draw(edit frame, frame.columns - gauges_view.columns, plan_rows + 1, trip)
   message = if is_paused { messages_view.paused() } else { messages_view.describe(trip) }

@@ -1,0 +1,128 @@
+// The view from astern, with the ship's side on the left. It's the one to time a toss by.
+import extra/tui { Frame }
+import ./decks { Decks }
+import ./flight
+import ./launch
+import ./motion { Vector }
+import ./passage { Passage }
+import ./picture { Ink, Window }
+
+const lowest = -1.8
+const highest = 6.0
+const inboard = -2.2
+
+const splash_seconds = 0.7
+
+// What's to be drawn, worked out once for all the pixels.
+type Scene {
+  now: Decks,
+  seconds: F64,
+  // The width of a pixel, in meters.
+  pixel: F64,
+  is_beside_hull: Bool,
+  is_level: Bool,
+  sack: Vector?,
+  path: List<Vector>,
+  splash: Splash?,
+}
+
+type Splash { out: F64, age: F64 }
+
+pub fn draw(edit frame: Frame, trip: Passage) {
+  pixel = (highest - lowest) / F64(2 * frame.rows)
+  window = Window {
+    left: inboard,
+    right: inboard + pixel * F64(frame.columns),
+    top: highest,
+    bottom: lowest,
+  }
+
+  scene = Scene.new(trip, pixel)
+  window.paint(edit frame, (out, up) => scene.ink_at(out, up))
+}
+
+fn Scene.new(trip: Passage, pixel: F64) -> Scene {
+  now = trip.decks()
+  ready = if trip.refusal() is none and trip.mail.next() is some(sack) {
+    some(flight.release(sack.from, now))
+  } else {
+    none
+  }
+
+  Scene {
+    now,
+    seconds: trip.seconds(),
+    pixel,
+    is_beside_hull: trip.launch.is_beside_hull(),
+    is_level: trip.is_level(),
+    sack: trip.mail.airborne?.body.at else ready?.at,
+    path: if ready is some(body) { path_of(body) } else { [] },
+    splash: splash_of(trip),
+  }
+}
+
+// Where a sack that was let go now would fly. The other deck will have moved by the time it
+// arrives.
+fn path_of(sack: motion.Body) -> List<Vector> {
+  List
+    .filled_by(12, index => flight.coast(sack, F64(index + 1) * 0.13).at)
+    .filter(at => at.out > -0.4)
+}
+
+fn splash_of(trip: Passage) -> Splash? {
+  news = try trip.news
+  age = motion.seconds(trip.steps - news.step)
+  if age > splash_seconds { return none }
+  match news.event {
+    :landed(sack, at) if sack.place is :water => Splash { out: at.out, age }
+    :struck(some(_)) => Splash { out: trip.launch.gap + 2.0 * launch.half_beam + 0.5, age }
+    :landed(_, _) | :struck(none) => none
+  }
+}
+
+fn Scene.ink_at(self, out: F64, up: F64) -> Ink {
+  if @sack is some(at) and is_near(at, out, up, @pixel * max((0.7 / @pixel).round(), 1.0)) {
+    return :sack
+  }
+
+  depth = @surface(out) - up
+  if depth < 0.0 and @path.any(at => is_near(at, out, up, @pixel)) { return :white }
+  if @launch_ink(out, up) is some(ink) { return ink }
+  if @is_spray(out, -depth) { return :white }
+  if depth >= 0.0 {
+    return if depth < @pixel { :foam } else if depth < 1.2 { :heaped } else { :sea }
+  }
+
+  if out < 0.0 and @is_beside_hull { @ship_ink(out, up) } else { :sky }
+}
+
+fn is_near(at: Vector, out: F64, up: F64, size: F64) -> Bool {
+  (at.out - out).abs() <= size / 2.0 and (at.up - up).abs() <= size / 2.0
+}
+
+// The chop is only for show.
+fn Scene.surface(self, out: F64) -> F64 { @now.sea() + 0.13 * (out * 1.6 - @seconds * 4.0).sin() }
+
+fn Scene.launch_ink(self, out: F64, up: F64) -> Ink? {
+  across = (out - @now.launch.at.out).abs()
+  height = up - @now.launch.at.up
+  if -1.0 < height <= 0.0 and across <= launch.half_beam + min(height + 0.5, 0.0) { return :launch }
+
+  // The deckhand.
+  from_hand = out - @now.launch.at.out - 0.45
+  if from_hand.abs() > max(@pixel, 0.35) / 2.0 or not (0.0 < height < 1.4) { return none }
+  if height > 1.05 { :sand } else { :red }
+}
+
+fn Scene.ship_ink(self, out: F64, up: F64) -> Ink {
+  height = up - @now.hatch.at.up
+  if @is_level and out > -1.5 and 0.0 <= height <= decks.hatch_height { return :lamp }
+  if height > decks.hatch_height + 0.7 { :white } else if height < -2.2 { :red } else { :plating }
+}
+
+// Two jets that rise, spread and fall back.
+fn Scene.is_spray(self, out: F64, height: F64) -> Bool {
+  splash = @splash else return false
+  peak = 12.0 * splash.age * (splash_seconds - splash.age)
+  0.0 < height < peak and ((out - splash.out).abs() - height * splash.age - 0.15).abs() < 0.2
+}
