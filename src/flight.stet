@@ -34,7 +34,7 @@ pub fn release(from: Vessel, now: Decks) -> Body {
 
 // Returns the velocity that carries a sack this far. A longer throw stays up for longer.
 fn swing(distance: Vector) -> Vector {
-  seconds = 0.55 + 0.07 * distance.out.abs()
+  seconds = 0.7 + 0.07 * distance.out.abs()
   distance.times(1.0 / seconds).plus(Vector { up: gravity * seconds / 2.0 })
 }
 
@@ -77,9 +77,9 @@ spec fn is_in_hatch(sack: Vector, sill: Vector) -> Bool {
   sack.out < 0.0 and (sack.along - sill.along).abs() <= 2.5 and 0.0 <= sack.up - sill.up <= 1.9
 }
 
-// The launch's deck is 8 m long and 1.7 m wide.
+// The launch's deck is 8 m long and 1.5 m wide.
 spec fn is_on_deck(sack: Vector, deck: Vector) -> Bool {
   (sack.along - deck.along).abs() <= 4.0
-    and (sack.out - deck.out).abs() <= 0.85
+    and (sack.out - deck.out).abs() <= 0.75
     and -0.35 <= sack.up - deck.up <= 0.0
 }

@@ -4,7 +4,7 @@ import ./ship { Ship, Speed }
 import ./wash { Gap }
 
 pub const half_length = 4.0
-pub const half_beam = 0.85
+pub const half_beam = 0.75
 
 // The height of the deck above the water.
 pub const freeboard = 0.6

@@ -10,6 +10,8 @@ pub data Sack { label: Text, from: Vessel, place: Place }
 
 pub fn Sack.is_waiting(self) -> Bool { @place == :aboard(@from) }
 
+pub fn Sack.is_exchanged(self) -> Bool { @place is :aboard(vessel) and vessel != @from }
+
 // The sacks go up and come down by turns.
 const labels: List<Text> = [
   "Letters", "Newspapers", "Parcels", "Medicines", "Knitted socks", "Pension money",
@@ -109,7 +111,7 @@ pub fn Mail.receipt(self) -> Receipt {
   claim every sack in result.missed { sack.place == :aboard(sack.from) }
 
   Receipt {
-    exchanged: @sacks.filter(sack => sack.place is :aboard(_) and not sack.is_waiting()),
+    exchanged: @sacks.filter(sack => sack.is_exchanged()),
     soaked: @sacks.filter(sack => sack.place is :water),
     missed: @sacks.filter(sack => sack.is_waiting()),
   }

@@ -1,6 +1,7 @@
 // The line that tells the player what has just happened, or else what to do next.
 import extra/tui { Color, Run, Style }
 import ./mail { Sack }
+import ./mate
 import ./motion
 import ./passage { Event, Passage, Refusal }
 
@@ -16,6 +17,13 @@ pub fn describe(trip: Passage) -> Run {
 
   if trip.refusal() is some(refusal) { return Run { text: advice(refusal) } }
   sack = trip.mail.next() else panic("a toss is allowed with no sack")
+  if mate.is_aboard(trip.ship) and mate.is_good_moment(trip) {
+    return Run {
+      text: " \"NOW!\" shouts the mate. ",
+      style: Style { color: :green, bold: true, reverse: true },
+    }
+  }
+
   match sack.from {
     :launch => Run { text: "{sack.label} ready. Space swings the sack up to the hatch." }
     :ship => Run { text: "{sack.label} ready. Space calls the sack down to the launch." }

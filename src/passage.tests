@@ -22,8 +22,10 @@ test "each deck really moves at the velocity that it reports" (mail_ship: Ship, 
     trip.advance()
     for vessel in decks.Vessel.all {
       now = trip.decks().of(vessel)
-      error = now.at.minus(before.of(vessel).at).times(1.0 / motion.step).minus(now.velocity)
-      expect error.along.abs() + error.out.abs() + error.up.abs() < 0.04
+      was = before.of(vessel)
+      moved = now.at.minus(was.at).times(1.0 / motion.step)
+      expect (moved.along - now.velocity.along).abs() + (moved.out - now.velocity.out).abs() < 1e-9
+      expect (moved.up - (was.velocity.up + now.velocity.up) / 2.0).abs() < 0.001
     }
   }
 }

@@ -15,7 +15,7 @@ pub const knot = 0.5144
 // `hatch` is how far along the hull the middle of the mail hatch is. `waves` is the farthest that
 // the launch rises on the day that this ship calls, and `roll` is the same for the hatch.
 pub table Ship  | title: Str      | knots: F64 | hatch: F64 | waves: F64 | roll: F64 | remark: Str {
-  petrel        | "Petrel"        | 12.5       | -8.0       | 1.0        | 0.45      | "easy swell, hatch amidships"
+  petrel        | "Petrel"        | 12.5       | -8.0       | 1.0        | 0.45      | "easy swell, and the mate calls tosses"
   corinna       | "Corinna"       | 15.0       | 20.0       | 1.2        | 0.6       | "lively sea, hatch in the bow wave"
   northern_star | "Northern Star" | 18.0       | -20.0      | 1.4        | 0.75      | "heavy sea, hatch in the suction"
 }

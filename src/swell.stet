@@ -20,8 +20,8 @@ pub type Swell { long: Wave, short: Wave, roll: Wave }
 pub fn Swell.new(mail_ship: Ship, seed: u64) -> Swell {
   var rng = random.new(seed)
   Swell {
-    long: Wave { amplitude: 0.8 * mail_ship.waves, period: 4.4, phase: rng.float() },
-    short: Wave { amplitude: 0.2 * mail_ship.waves, period: 3.3, phase: rng.float() },
+    long: Wave { amplitude: 0.8 * mail_ship.waves, period: 3.9, phase: rng.float() },
+    short: Wave { amplitude: 0.2 * mail_ship.waves, period: 3.0, phase: rng.float() },
     roll: Wave { amplitude: mail_ship.roll, period: 7.0, phase: rng.float() },
   }
 }

@@ -1,0 +1,78 @@
+// Whole passages, steered by a coxswain who has only the player's keys and gauges.
+import ./launch
+import ./mail { Receipt }
+import ./messages_view
+
+// Presses at most one key for the engine and one for the rudder.
+fn steer(edit trip: Passage, gap: F64) {
+  boat = trip.launch
+  speed = trip.ship.speed() + (0.3 * trip.distance_to_hatch()).clamp(-3.5, 3.5) - 0.7 * trip.pace()
+  engine = speed / launch.steady_speed(1.0) - F64(boat.engine.order)
+  rudder = (gap - boat.gap) - 2.0 * boat.drift - 3.3 * trip.push() - F64(boat.rudder.order)
+  if engine.abs() > 0.6 {
+    trip.give(if engine > 0.0 { :faster } else { :slower })
+  }
+
+  if rudder.abs() > 0.6 {
+    trip.give(if rudder > 0.0 { :steer_out } else { :steer_in })
+  }
+}
+
+// The coxswain looks at the gauges every 0.4 seconds, and takes `delay` steps to press Space.
+fn play(
+  mail_ship: Ship,
+  seed: u64,
+  gap: F64,
+  delay: Int,
+  wants_toss: fn(Passage) -> Bool,
+) -> Receipt {
+  var trip = Passage.new(mail_ship, seed), toss_at: Int? = none
+  loop {
+    if trip.receipt() is some(receipt) { return receipt }
+    if trip.steps % 20 == 0 { steer(edit trip, gap) }
+    if toss_at is none and trip.refusal() is none and wants_toss(trip) {
+      toss_at = trip.steps + delay
+    }
+
+    if toss_at == some(trip.steps) {
+      trip.give(:toss)
+      toss_at = none
+    }
+
+    trip.advance()
+  }
+}
+
+test "good steering and timing exchange every sack with every ship" {
+  receipt = play(each(Ship.all), u64(each(0..5)), 3.5, 15, trip => is_good_moment(trip))
+  expect receipt.exchanged.size == 12
+}
+
+test "tossing without looking soaks much of the mail, and more with each ship" {
+  soaked = Ship.all.map(mail_ship => {
+    List
+      .filled_by(10, seed => play(mail_ship, u64(seed), 3.5, 0, trip => trip.steps % 137 == 0))
+      .sum(receipt => receipt.soaked.size)
+  })
+
+  expect soaked.is_sorted() and soaked[0] >= 20
+}
+
+test "a sack swung up while the decks move together goes in" {
+  receipt = play(each(Ship.all), u64(each(0..5)), 3.5, 0, trip => {
+    now = trip.decks()
+    (now.launch.velocity.up - now.hatch.velocity.up).abs() < 0.3
+  })
+
+  expect receipt.exchanged.count(sack => sack.from is :launch) == 6
+}
+
+test "the mate says nothing away from the hatch" {
+  expect not is_good_moment(Passage.new(:petrel, 0))
+}
+
+test "a player who waits for the call on the screen gets one only beside the Petrel" {
+  mail_ship = each(Ship.all)
+  receipt = play(mail_ship, 1, 3.5, 15, trip => messages_view.describe(trip).text.contains("NOW!"))
+  expect receipt.exchanged.size == if mail_ship is :petrel { 12 } else { 0 }
+}
