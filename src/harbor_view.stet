@@ -1,23 +1,32 @@
 // The first screen, which explains the job and lists the ships.
 import extra/tui { Frame, Style }
+import ./picture { Ink, Window }
 import ./ship { Ship }
 
 const page_columns = 72
 const page_rows = 22
 
 const briefing = """
-  The mail ship doesn't stop here. Take the launch out, hold it level with
-  the hatch, and swing the sacks across before you reach the headland.
+  She doesn't stop here. Hold the launch level with her yellow hatch, and
+  swing the sacks across before the headland. Her bow wave pushes you off,
+  her stern sucks you in, and your engine and rudder are slow to answer.
 
-  Her bow wave pushes you off, and her stern sucks you in. Your engine and
-  rudder are slow to answer, so give your orders early.
+  A sack is aimed at the other deck as it is now, but both decks keep
+  moving. Swing yours up at the top or the bottom of a wave, and call
+  theirs down just before the top. Closer is easier, until you hit her.
   """
 
 pub fn draw(edit frame: Frame, chosen: Ship) {
-  left = max(frame.columns - page_columns, 0) / 2
-  top = max(frame.rows - page_rows, 0) / 2
-  frame.put(left, top + 4, "ALONGSIDE THE MAIL SHIP", Style { color: :yellow, bold: true })
-  for row, line in briefing.lines() { frame.put(left, top + 6 + row, line, Style {}) }
+  left = (frame.columns - page_columns) / 2
+  top = (frame.rows - page_rows) / 2
+  frame.put(left, top, "ALONGSIDE THE MAIL SHIP", Style { color: :yellow, bold: true })
+
+  var poster = Frame.new((page_columns, 7))
+  window = Window { left: 0.0, right: F64(page_columns), top: 12.0, bottom: -2.0 }
+  window.paint(edit poster, poster_ink)
+  frame.put_frame(left, top + 1, poster)
+
+  for row, line in briefing.lines() { frame.put(left, top + 9 + row, line, Style {}) }
 
   for row, ship in Ship.all {
     marker = if ship == chosen { ">" } else { " " }
@@ -26,4 +35,28 @@ pub fn draw(edit frame: Frame, chosen: Ship) {
   }
 
   frame.put(left, top + 21, "↑↓ choose a ship   Enter cast off   Q quit", Style { dim: true })
+}
+
+// A ship from the side, with a launch running out to its hatch. The units are pixels.
+fn poster_ink(x: F64, y: F64) -> Ink {
+  if 24.0 - y < x < 32.0 + y and -1.0 < y < 1.0 { return :launch }
+  if y < 0.0 {
+    return if y > -1.0 and ((x * 0.9).sin() > 0.6 or 58.0 < x < 63.0) { :foam } else { :sea }
+  }
+
+  if 34.0 < x < 38.0 and 1.0 < y < 3.0 { return :lamp }
+  if y < 4.0 and 13.0 - y / 2.0 < x < 60.0 + y { return :plating }
+  if y < 6.0 and 17.0 + y < x < 56.0 - y {
+    return if y < 5.0 and x.floor() % 3.0 == 0.0 { :cliff } else { :white }
+  }
+
+  for funnel in [26.0, 35.0, 44.0] {
+    if y < 9.0 and funnel < x < funnel + 3.0 {
+      return if y < 8.0 { :red } else { :plating }
+    }
+
+    if y > 9.0 and (x - funnel + 2.0 * (y - 10.0)).abs() < y - 8.0 { return :cliff }
+  }
+
+  :sky
 }

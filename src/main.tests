@@ -36,3 +36,12 @@ test "it says so if there's no terminal" {
   Terminal.attached = false
   expect main() == 1 and Log.lines.any(line => line.contains("can't use the terminal"))
 }
+
+test "a passage runs on the clock, from the harbor to the receipt" {
+  set_time_limit(120s)
+  run_as_written()
+  Stdin.after(1s, "w\r")
+  Stdin.after(112s, "q")
+  expect main() == 0
+  expect Stdout.out.contains("ENGINE") and Stdout.out.contains("MISSED 12")
+}

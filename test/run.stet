@@ -1,6 +1,6 @@
 // Types into the built program, PROGRAM, on a terminal of its own, and checks what it draws.
 //
-// Keep this to starting, a key or two and quitting. Test whole screens with a ui.Session.
+// It casts off, gives an order and waits for the bow wave. src/view.tests covers whole screens.
 import exec
 import net
 import settings
@@ -25,13 +25,17 @@ fn main() {
     input_permit: exec.any_input(),
   }
 
-  // To pass arguments, write "{program} ARG" in place of `program`.
   :started(child) = exec.start(program, options) else panic("it didn't start")
   terminal = Exec.stream(child, :input) else panic("it has no terminal")
   var screen = tui.Pane.new(80, 24, 0)
   wait_for(terminal, edit screen, "> RMS Petrel")
   terminal.add("s".bytes)
   wait_for(terminal, edit screen, "> RMS Corinna")
+  terminal.add("\rdd".bytes)
+  wait_for(terminal, edit screen, "10.1 kn")
+  wait_for(terminal, edit screen, "m opening ↓")
+  terminal.add("p".bytes)
+  wait_for(terminal, edit screen, "Paused")
   terminal.add("q".bytes)
 
   // Read to the end, since it can't end while the terminal's buffer is full.
