@@ -4,12 +4,16 @@ import ./mail { Receipt }
 import ./passage { Order, Passage }
 import ./ship { Ship }
 
+// How long the last moment of a passage stays on the screen, so that the last sack is seen to land.
+const lingering_steps = 75
+
 pub type Scene = harbor | at_sea(Passage) | finished(Receipt)
 
 pub type App {
   pub readonly chosen: Ship = :petrel,
   pub readonly scene: Scene = :harbor,
   pub readonly is_paused: Bool = false,
+  steps_lingered: Size = 0,
   // Gives each passage a swell of its own.
   rng: random.Rng,
 }
@@ -24,6 +28,7 @@ pub fn App.choose(edit self, by: Int) {
 pub fn App.cast_off(edit self) {
   @scene = :at_sea(Passage.new(@chosen, @rng.next()))
   @is_paused = false
+  @steps_lingered = 0
 }
 
 pub fn App.return_to_harbor(edit self) { @scene = :harbor }
@@ -39,6 +44,20 @@ pub fn App.advance(edit self) {
   if @is_paused { return }
   if edit @scene is :at_sea(trip) {
     trip.advance()
-    if trip.receipt() is some(receipt) { @scene = :finished(receipt) }
+    receipt = trip.receipt() else return
+    @steps_lingered += 1
+    if @steps_lingered > lingering_steps { @scene = :finished(receipt) }
+  }
+}
+
+test "the end of each passage stays in view for a moment before the receipt" {
+  var app = App.new(1)
+  for _ in 0..2 {
+    app.cast_off()
+    while app.scene is :at_sea(trip) and not trip.is_over() { app.advance() }
+    for _ in 0..70 { app.advance() }
+    expect app.scene is :at_sea(_)
+    for _ in 0..10 { app.advance() }
+    expect app.scene is :finished(_)
   }
 }

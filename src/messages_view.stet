@@ -31,7 +31,7 @@ pub fn describe(trip: Passage) -> Run {
 }
 
 table advice(refusal: Refusal) -> Str {
-  :past_headland => "The headland! That's the last sack."
+  :past_headland => "The headland! The ship stands out to sea."
   :sack_in_air   => "Sack away!"
   :no_sacks      => "That's all the mail."
   :not_level     => "Get level with the hatch, and match the ship's speed."
