@@ -79,7 +79,7 @@ fn half_breadth(along: F64) -> F64 {
 fn land_ink(course: F64, out: F64) -> Ink? {
   to_headland = (course - passage.headland).abs()
   if to_headland < 0.8 and out > 0.0 {
-    // A line of buoys runs out from the lighthouse.
+    // A line of buoys runs out from the headland.
     return if (out * 1.2).sin() > 0.0 { :red } else { :white }
   }
 
@@ -96,8 +96,8 @@ fn water_ink(trip: Passage, course: F64, along: F64, out: F64) -> Ink {
   is_wake = along < ship.stern + 2.0 and across < 2.6 and texture > -0.3
   if is_bow_wave or is_wake { return :foam }
 
-  ink = tint(wash.push(along, out.clamp(0.0, wash.widest_gap), trip.ship.speed()))
-  if ink is :sea and texture > 0.7 { :ripple } else { ink }
+  if texture > 0.78 { return :ripple }
+  tint(wash.push(along, out.clamp(0.0, wash.widest_gap), trip.ship.speed()))
 }
 
 // The water is lighter where it pushes and darker where it pulls.
