@@ -16,3 +16,17 @@
 5. **Every sack ends on one vessel or in the water,** and the receipt counts each of them once.
 6. **The ship never waits,** and nothing is thrown after the headland.
 7. **It can be won.** With good steering and timing, every sack can be exchanged with every ship.
+
+## Other rules
+- The headland is 1,000 m from the meeting. A passage ends sooner if no sack is left to toss.
+- A sack that's in the air at the headland is allowed to land, and counts.
+- The crew take two seconds after a landing to bring up the next sack. Space does nothing until then.
+- A sack that hits the plating and drops back into the launch is dry, and can be tossed again.
+- Any touch on the hull throws the launch off, and spills the last of the island's sacks that's still
+  waiting. No more is spilled for five seconds, and the ship's sacks never are.
+- The launch stays on the starboard side, between the line of the ship's side and the shoals 13 m
+  out. Reaching the shoals, or that line ahead or astern of the hull, costs nothing.
+- The wash also shoves the launch ahead at the bow, and drags it aft at the stern.
+- Each passage has a new swell, which only moves the decks up and down. Nothing else is random.
+- The mate supposes that the orders stay as they are, so steering after the call can spoil a toss.
+- A passage waits while the terminal is too small. Giving up writes no receipt, and nothing is saved.
