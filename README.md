@@ -40,7 +40,8 @@ your order, and the bar is how far the engine or the rudder has got.
 - **Full rudder** at the ship's speed pushes harder than the suction, anywhere beside any ship.
 - **A sack** enters the ship exactly when it meets the hatch, lands in the launch only on its deck,
   and is soaked only at sea level. That's for the decks that the flight is given. That those are
-  the decks of that moment, and that the sack takes the thrower's motion, is only tested.
+  the decks of that moment, that the sack takes the thrower's motion, and that its landing is
+  recorded as it happened, is only tested.
 - **The mail** is always the same twelve sacks, with at most one in the air. One that's exchanged or
   soaked stays so. The receipt lists each sack once, under the heading for where it is, and is never
   written with a sack in the air.
