@@ -115,3 +115,35 @@ test "the receipt appears at the headland, and stays until Enter" {
   expect screen.contains("↑ Letters") and screen.contains("↓ Tea")
   expect game.press("\r").contains("> RMS Northern Star")
 }
+
+// Chooses a ship, presses ↑ this many times at once, and returns the lines of the receipt.
+fn receipt_after(choice: Str, presses: Int) -> List<Text> {
+  var game = Game {}
+  _ = game.press("{choice}\r{up.repeat(presses)}")
+  while game.app.scene is :at_sea(_) { game.app.advance() }
+  game.press("").lines().map(line => Text(line.trim()))
+}
+
+test "a launch that only hits the hull is told that nothing got through" {
+  (choice, presses, counts) = each(
+    ("", 2, "EXCHANGED 0             SOAKED 2                MISSED 10"),
+    ("w", 3, "EXCHANGED 0             SOAKED 1                MISSED 11"),
+    ("", 4, "EXCHANGED 0             SOAKED 4                MISSED 8"),
+  )
+
+  lines = receipt_after(choice, presses)
+  expect lines[4] == counts
+  expect lines[20] == "Nothing got through, and some of it got wet."
+}
+
+test "a launch that soaks five sacks is told about the fish" {
+  lines = receipt_after("", 6)
+  expect lines[4] == "EXCHANGED 0             SOAKED 5                MISSED 7"
+  expect lines[20] == "The fish are now very well informed."
+}
+
+test "a launch that's left alone is told that the mail will keep" {
+  lines = receipt_after("", 0)
+  expect lines[4] == "EXCHANGED 0             SOAKED 0                MISSED 12"
+  expect lines[20] == "The passengers waved. The mail will keep until next month."
+}
