@@ -49,6 +49,29 @@ table remark(exchanged: Int, soaked: Int) -> Str {
   _      | _      => "Some of it got through. The rest will need an explanation."
 }
 
+// Whatever the lists hold, the remark under them is true.
+pub proof fn remark_agrees_with_the_lists(exchanged: Size, soaked: Size, missed: Size) {
+  require exchanged + soaked + missed == mail.sack_count
+
+  claim is_true_of(remark(exchanged, soaked), exchanged, soaked, missed)
+}
+
+// What a player takes each remark to mean. A new remark is false until its meaning is added here.
+spec fn is_true_of(words: Str, exchanged: Int, soaked: Int, missed: Int) -> Bool {
+  match words {
+    "Every sack across, and dry. The postmistress has put the kettle on." =>
+      soaked == 0 and missed == 0
+    "The passengers waved. The mail will keep until next month." => exchanged == 0 and soaked == 0
+    "The fish are now very well informed." => soaked > 1
+    "Smartly done. The captain touched his cap." => exchanged > soaked + missed
+    "Nothing got wet, but half the island is still waiting for a letter." =>
+      soaked == 0 and missed > 0
+    "Some of it got through. The rest will need an explanation." =>
+      exchanged > 0 and soaked + missed > 0
+    else => false
+  }
+}
+
 test "each sack is listed under its own heading" {
   sacks = mail.Mail.new().sacks
   var frame = Frame.new((page_columns, page_rows))
