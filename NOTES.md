@@ -16,9 +16,12 @@
 5. **Every sack ends on one vessel or in the water,** and the receipt counts each of them once.
 6. **The ship never waits,** and nothing is thrown after the headland.
 7. **It can be won.** With good steering and timing, every sack can be exchanged with every ship.
+8. **The receipt's remark never contradicts its lists.**
 
 ## Other rules
 - The headland is 1,000 m from the meeting. A passage ends sooner if no sack is left to toss.
+- With no sack exchanged and one to four soaked, the remark is "Nothing got through, and some of it
+  got wet." Five or more soaked always get the remark about the fish.
 - A sack that's in the air at the headland is allowed to land, and counts.
 - The crew take two seconds after a landing to bring up the next sack. Space does nothing until then.
 - A sack that hits the plating and drops back into the launch is dry, and can be tossed again.

@@ -45,6 +45,8 @@ your order, and the bar is how far the engine or the rudder has got.
 - **The mail** is always the same twelve sacks, with at most one in the air. One that's exchanged or
   soaked stays so. The receipt lists each sack once, under the heading for where it is, and is never
   written with a sack in the air.
+- **The receipt's remark** is true of the numbers exchanged, soaked and missed, for every result.
+  That it's chosen from the lists on the page is only tested, though for every result too.
 - **The ship** goes on at every step until the passage is over, and no order moves a sack after the
   headland.
 

@@ -43,6 +43,7 @@ fn draw_list(edit frame: Frame, left: Int, top: Int, title: Str, color: Color, s
 table remark(exchanged: Int, soaked: Int) -> Str {
   12     | _      => "Every sack across, and dry. The postmistress has put the kettle on."
   0      | 0      => "The passengers waved. The mail will keep until next month."
+  0      | 1..=4  => "Nothing got through, and some of it got wet."
   _      | 5..=12 => "The fish are now very well informed."
   9..=11 | _      => "Smartly done. The captain touched his cap."
   _      | 0      => "Nothing got wet, but half the island is still waiting for a letter."
@@ -62,6 +63,7 @@ spec fn is_true_of(words: Str, exchanged: Int, soaked: Int, missed: Int) -> Bool
     "Every sack across, and dry. The postmistress has put the kettle on." =>
       soaked == 0 and missed == 0
     "The passengers waved. The mail will keep until next month." => exchanged == 0 and soaked == 0
+    "Nothing got through, and some of it got wet." => exchanged == 0 and soaked > 0
     "The fish are now very well informed." => soaked > 1
     "Smartly done. The captain touched his cap." => exchanged > soaked + missed
     "Nothing got wet, but half the island is still waiting for a letter." =>
@@ -72,17 +74,39 @@ spec fn is_true_of(words: Str, exchanged: Int, soaked: Int, missed: Int) -> Bool
   }
 }
 
-test "each sack is listed under its own heading" {
+fn page_lines(exchanged: Int, soaked: Int) -> List<Text> {
   sacks = mail.Mail.new().sacks
   var frame = Frame.new((page_columns, page_rows))
   draw(edit frame, :petrel, Receipt {
-    exchanged: sacks[..9],
-    soaked: sacks[9..10],
-    missed: sacks[10..],
+    exchanged: sacks[..exchanged],
+    soaked: sacks[exchanged..exchanged + soaked],
+    missed: sacks[exchanged + soaked..],
   })
 
-  lines = frame.text().lines().map(line => Text(line.trim_end()))
+  frame.text().lines().map(line => Text(line.trim_end()))
+}
+
+test "each sack is listed under its own heading" {
+  lines = page_lines(9, 1)
   expect lines[3] == "EXCHANGED 9             SOAKED 1                MISSED 2"
   expect lines[5] == "↑ Letters               ↓ School books          ↑ Tax returns"
   expect lines[19].starts_with("Smartly done")
 }
+
+test "every result is printed with its own remark" {
+  exchanged = each(0..=12)
+  soaked = each(0..=12 - exchanged)
+  expected = if soaked >= 5 {
+    "The fish are now very well informed."
+  } else if exchanged == 0 {
+    if soaked == 0 { "The passengers waved." } else { "Nothing got through," }
+  } else if exchanged <= 8 {
+    if soaked == 0 { "Nothing got wet," } else { "Some of it got through." }
+  } else {
+    if exchanged == 12 { "Every sack across," } else { "Smartly done." }
+  }
+
+  expect page_lines(exchanged, soaked)[19].starts_with(expected)
+}
+
+expect page_lines(1, 1)[19] == "Some of it got through. The rest will need an explanation."
