@@ -1,4 +1,5 @@
 // A Session runs the view with no terminal.
+import ./astern { Area, Astern }
 import ./passage { Passage }
 
 const up = "\x1b[A"
@@ -146,4 +147,49 @@ test "a launch that's left alone is told that the mail will keep" {
   lines = receipt_after("", 0)
   expect lines[4] == "EXCHANGED 0             SOAKED 0                MISSED 12"
   expect lines[20] == "The passengers waved. The mail will keep until next month."
+}
+
+// Steers in toward the Northern Star, and stops when the first sack is ready, at the longest reach.
+fn first_sack_ready(size: (Int, Int)) -> Game {
+  var game = Game { session: ui.Session.new(size) }
+  _ = game.press("w\r{up}{up}")
+  while game.trip().refusal() is not none {
+    for _ in 0..steps_a_frame { game.app.advance() }
+  }
+
+  game
+}
+
+test "a tall window shows both decks when the first sack is ready" {
+  var game = first_sack_ready((80, 50))
+  screen = game.press("")
+  expect screen.contains("Letters ready") and screen.contains("GAP    6.0 m")
+  expect Astern.on(game.frame()).fault(game.trip()) is none
+}
+
+test "both decks stay in view when a paused game is resized" {
+  var game = first_sack_ready((80, 50))
+  _ = game.press("p")
+  game.session.resize(each((80, 44), (80, 60), (100, 60), (80, 120)))
+  expect Astern.on(game.frame()).fault(game.trip()) is none
+}
+
+test "the decks keep their places at 80 by 24 and at 130 by 40" {
+  (size, hatch, boat) = each(
+    (
+      (80, 24),
+      Area { left: 2, right: 6, top: 3, bottom: 8 },
+      Area { left: 23, right: 27, top: 14, bottom: 17 },
+    ),
+    (
+      (130, 40),
+      Area { left: 3, right: 11, top: 5, bottom: 15 },
+      Area { left: 40, right: 47, top: 25, bottom: 30 },
+    ),
+  )
+
+  var game = first_sack_ready(size)
+  seen = Astern.on(game.frame())
+  expect seen.fault(game.trip()) is none
+  expect seen.find(:lamp) == hatch and seen.find(:launch) == boat
 }
