@@ -29,16 +29,43 @@ type Scene {
 type Splash { out: F64, age: F64 }
 
 pub fn draw(edit frame: Frame, trip: Passage) {
-  pixel = (highest - lowest) / F64(2 * frame.rows)
+  (window, pixel) = framing(frame.columns, frame.rows)
+  scene = Scene.new(trip, pixel)
+  window.paint(edit frame, (out, up) => scene.ink_at(out, up))
+}
+
+// Returns the part of the world that a picture of this size shows, and the width of its pixels.
+// It isn't given the passage, so that the picture can't zoom or slide as the launch moves.
+fn framing(columns: Size, rows: Size) -> (Window, F64) {
+  pixel = (highest - lowest) / F64(2 * rows)
   window = Window {
     left: inboard,
-    right: inboard + pixel * F64(frame.columns),
+    right: inboard + pixel * F64(columns),
     top: highest,
     bottom: lowest,
   }
 
-  scene = Scene.new(trip, pixel)
-  window.paint(edit frame, (out, up) => scene.ink_at(out, up))
+  (window, pixel)
+}
+
+// Whenever a toss is allowed, a picture of any shape reaches from inside the hatch to beyond the
+// launch, and from 1 m below the launch's deck in the deepest trough to above the hatch.
+pub proof fn both_decks_are_in_view(trip: Passage, columns: Size, rows: Size) {
+  require trip.refusal() is none, columns > 0, rows > 0
+
+  spec window = framing(columns, rows).0
+  claim window.left < -1.5 and trip.decks().launch.at.out + launch.half_beam < window.right
+  claim window.bottom <= -1.8 and 6.0 <= window.top
+}
+
+// A pixel is as tall as it's wide, so nothing is stretched.
+pub proof fn pixels_are_square(columns: Size, rows: Size) {
+  require columns > 0, rows > 0
+
+  spec window = framing(columns, rows).0
+  spec pixel = framing(columns, rows).1
+  claim ((window.right - window.left) / F64(columns) - pixel).abs() < 1e-9
+  claim ((window.top - window.bottom) / F64(2 * rows) - pixel).abs() < 1e-9
 }
 
 fn Scene.new(trip: Passage, pixel: F64) -> Scene {

@@ -1,0 +1,48 @@
+import ./astern { Astern }
+import ./coxswain
+import ./decks { Vessel }
+import ./ship { Ship }
+
+type Columns = Int where 80 <= it <= 160
+type Rows = Int where 24 <= it <= 120
+
+// Edges in from out of reach to the hull, with a sack ready on this vessel. Looks at the screen as
+// soon as a toss is allowed, and then every five seconds.
+fn watch_approach(size: (Int, Int), mail_ship: Ship, seed: u64, from: Vessel) {
+  var trip = Passage.new(mail_ship, seed), next_look = 0
+  var gaps = List<F64>(), hatch_edges = Set<Int>()
+  while trip.seconds() < 90.0 {
+    if trip.steps % 20 == 0 { coxswain.steer(edit trip, 10.0 - trip.seconds() / 9.0) }
+    trip.advance()
+    if trip.refusal() is not none { continue }
+    if trip.mail.next()?.from != from {
+      trip.give(:toss)
+    } else if trip.steps >= next_look {
+      var screen = Frame.new(size)
+      draw(edit screen, trip, false)
+      seen = Astern.on(screen)
+      expect seen.fault(trip) is none
+      gaps.push(trip.launch.gap)
+      hatch_edges.add(seen.find(:lamp)?.left else panic("the hatch was seen"))
+      next_look = trip.steps + 250
+    }
+  }
+
+  // The launch came all the way in, and the ship's side stayed where it was.
+  expect gaps.any(gap => gap > 5.0) and gaps.any(gap => gap < 1.5)
+  expect hatch_edges.size == 1
+}
+
+test "whenever a toss is allowed, both decks are seen in a window of any shape" (
+  columns: Columns,
+  rows: Rows,
+  mail_ship: Ship,
+  seed: u64,
+  from: Vessel,
+) {
+  watch_approach((columns, rows), mail_ship, seed, from)
+}
+
+test "both decks are seen in windows that are slightly tall, very tall and very wide" {
+  watch_approach(each((80, 38), (80, 400), (600, 24)), :northern_star, 0, each(Vessel.all))
+}
