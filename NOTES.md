@@ -17,6 +17,9 @@
 6. **The ship never waits,** and nothing is thrown after the headland.
 7. **It can be won.** With good steering and timing, every sack can be exchanged with every ship.
 8. **The receipt's remark never contradicts its lists.**
+9. **Whenever I can toss, I can see both decks,** whatever the shape of my window. The view from
+   astern has the whole width of the launch, the deckhand, the ready sack and the whole height of
+   the hatch, at their true heights and proportions.
 
 ## Other rules
 - The headland is 1,000 m from the meeting. A passage ends sooner if no sack is left to toss.
@@ -32,4 +35,6 @@
 - The wash also shoves the launch ahead at the bow, and drags it aft at the stern.
 - Each passage has a new swell, which only moves the decks up and down. Nothing else is random.
 - The mate supposes that the orders stay as they are, so steering after the call can spoil a toss.
+- The view from astern is scaled by the window alone, so it doesn't zoom or slide as the launch
+  moves. A wide window adds sea to starboard, and a tall one adds equally above and below.
 - A passage waits while the terminal is too small. Giving up writes no receipt, and nothing is saved.

@@ -49,6 +49,10 @@ your order, and the bar is how far the engine or the rudder has got.
   That it's chosen from the lists on the page is only tested, though for every result too.
 - **The ship** goes on at every step until the passage is over, and no order moves a sack after the
   headland.
+- **The view from astern,** at any size, takes in the water from the hatch to the launch's far side
+  whenever a toss is allowed. It reaches from 1.8 m below the mean sea to 6 m above, and isn't
+  stretched. That the decks stay between those heights, and that the launch, the deckhand, the sack
+  and the hatch are then drawn on the screen, is only tested.
 
 ## What's only tested or checked
 

@@ -7,9 +7,12 @@ import ./motion { Vector }
 import ./passage { Passage }
 import ./picture { Ink, Window }
 
+// Every picture shows at least this much, in meters. There's some water beyond the farthest launch
+// that can toss, so that it's seen to be whole.
 const lowest = -1.8
 const highest = 6.0
 const inboard = -2.2
+const outboard = passage.reach_out + 2.0 * launch.half_beam + 0.5
 
 const splash_seconds = 0.7
 
@@ -37,19 +40,22 @@ pub fn draw(edit frame: Frame, trip: Passage) {
 // Returns the part of the world that a picture of this size shows, and the width of its pixels.
 // It isn't given the passage, so that the picture can't zoom or slide as the launch moves.
 fn framing(columns: Size, rows: Size) -> (Window, F64) {
-  pixel = (highest - lowest) / F64(2 * rows)
+  // A wide picture has more sea to starboard, and a tall one has more above and below.
+  height = max(highest - lowest, (outboard - inboard) * F64(2 * rows) / F64(columns))
+  spare = (height - (highest - lowest)) / 2.0
+  pixel = height / F64(2 * rows)
   window = Window {
     left: inboard,
     right: inboard + pixel * F64(columns),
-    top: highest,
-    bottom: lowest,
+    top: highest + spare,
+    bottom: lowest - spare,
   }
 
   (window, pixel)
 }
 
 // Whenever a toss is allowed, a picture of any shape reaches from inside the hatch to beyond the
-// launch, and from 1 m below the launch's deck in the deepest trough to above the hatch.
+// launch, and from the launch's keel in the deepest trough to above the highest hatch.
 pub proof fn both_decks_are_in_view(trip: Passage, columns: Size, rows: Size) {
   require trip.refusal() is none, columns > 0, rows > 0
 
