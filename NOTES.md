@@ -1,10 +1,7 @@
 # Notes
 
 ## Open questions
-- The brief doesn't say which way the sacks go. "Exchanged" is read as both ways: the island's mail
-  goes up to the ship, the ship's mail comes down to the launch, and the player times both.
-- It doesn't define "missed". Here a sack is missed if it's still on the vessel that brought it when
-  the passage ends. One that's badly thrown and falls in the sea is soaked.
+None.
 
 ## Rules that must always hold
 1. **The water is fair.** The bow pushes me away and the stern sucks me in. How hard depends only on
@@ -20,6 +17,10 @@
 9. **Whenever I can toss, I can see both decks,** whatever the shape of my window. The view from
    astern has the whole width of the launch, the deckhand, the ready sack and the whole height of
    the hatch, at their true heights and proportions.
+10. **Sacks go both ways.** The island's mail goes up to the ship, the ship's mail comes down to the
+    launch, and I time both.
+11. **A missed sack is one that's still on the vessel that brought it** when the passage ends. One
+    that falls in the sea is soaked.
 
 ## Other rules
 - The headland is 1,000 m from the meeting. A passage ends sooner if no sack is left to toss.
