@@ -66,6 +66,8 @@ pub type Launch {
   pub readonly engine: Control,
   pub readonly rudder: Control = Control.at(0),
 }
+  // The motion never runs away or stops being a number, which would take the gap with it.
+  claim @speed.abs() <= 14.0 and @drift.abs() <= 25.0
 
 // Returns a launch that's running straight and steady at this notch of the engine.
 pub fn Launch.new(along: F64, gap: Gap, notch: Notch) -> Launch {
@@ -91,6 +93,10 @@ pub fn Launch.order_rudder(edit self, notches: Int) {
 pub fn Launch.advance(edit self, ship_speed: Speed) -> Bool {
   claim crept(old @engine, @engine) and crept(old @rudder, @rudder)
 
+  // The launch is never inside the hull, and it doesn't take a Gap's check to keep it out.
+  claim never panics
+  claim @gap >= 0.0
+
   @engine.follow()
   @rudder.follow()
 
@@ -102,6 +108,7 @@ pub fn Launch.advance(edit self, ship_speed: Speed) -> Bool {
   // The launch stops at the shoals on one side. On the other is the hull, or else the ship's track,
   // which the coxswain won't cross.
   gap = @gap + @drift * step
+  prove gap.abs() <= 14.0
   @gap = gap.clamp(0.0, wash.widest_gap)
   has_struck = gap < 0.0 and @is_beside_hull()
   if gap != @gap {

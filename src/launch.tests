@@ -65,6 +65,28 @@ test "full rudder gets clear from anywhere along the hull" {
   }
 }
 
+type Along = Int where -45 <= it <= 45
+type Turn = Int where -12 <= it <= 12
+type Seconds = Int where 1 <= it <= 5
+
+test "full rudder gets clear, however the launch was steered before" (
+  mail_ship: Ship,
+  along: Along,
+  gap: Gap,
+  turns: List<(Turn, Seconds)>,
+) {
+  var boat = keeping_pace(mail_ship, F64(along), gap)
+  for (notches, seconds) in turns {
+    boat.order_rudder(notches)
+    _ = boat.run(mail_ship.speed(), seconds)
+  }
+
+  // The rudder may have to come all the way over, and until it has, the launch can still strike.
+  boat.order_rudder(2 * full_rudder)
+  _ = boat.run(mail_ship.speed(), 6)
+  expect boat.run(mail_ship.speed(), 12) == 0 and boat.gap > 6.0
+}
+
 test "steering into the hull is a strike, and the launch rebounds" {
   var boat = Launch.new(0.0, 1.0, 11)
   boat.order_rudder(-full_rudder)

@@ -26,6 +26,9 @@ pub fn push(along: F64, gap: Gap, speed: Speed) -> F64 {
   // There's no wash far from the ship, or beside one that has stopped.
   claim if along.abs() >= 75.0 or speed == 0.0 { result == 0.0 }
 
+  // It's always a number, and never more than a third of gravity.
+  claim result.abs() <= 3.2
+
   (bow_wave.at(along) - suction.at(along)) * speed * speed * nearness(gap)
 }
 
