@@ -92,6 +92,8 @@ pub fn Launch.order_rudder(edit self, notches: Int) {
 // Moves on by one step, and returns true if the launch struck the ship.
 pub fn Launch.advance(edit self, ship_speed: Speed) -> Bool {
   claim crept(old @engine, @engine) and crept(old @rudder, @rudder)
+  claim moved(old self, self, ship_speed)
+  claim result == struck(old self, self, ship_speed)
 
   // The launch is never inside the hull, and it doesn't take a Gap's check to keep it out.
   claim never panics
@@ -102,13 +104,15 @@ pub fn Launch.advance(edit self, ship_speed: Speed) -> Bool {
 
   push = wash.push(@along, @gap, ship_speed)
   @speed += ((steady_speed(@engine.actual) - @speed) / surge_lag + wash_slant * push) * step
+  prove @speed.abs() <= 14.0
+  prove rudder_push(@rudder.actual, @speed).abs() <= 11.2
   @drift += (rudder_push(@rudder.actual, @speed) + push - @drift / drift_lag) * step
+  prove @drift.abs() <= 25.0
   @along += (@speed - ship_speed) * step
 
   // The launch stops at the shoals on one side. On the other is the hull, or else the ship's track,
   // which the coxswain won't cross.
   gap = @gap + @drift * step
-  prove gap.abs() <= 14.0
   @gap = gap.clamp(0.0, wash.widest_gap)
   has_struck = gap < 0.0 and @is_beside_hull()
   if gap != @gap {
@@ -118,8 +122,56 @@ pub fn Launch.advance(edit self, ship_speed: Speed) -> Bool {
   has_struck
 }
 
+// Says that one step moved the launch by its own controls, and by the wash at the place where it
+// was beside a ship of this speed.
+pub spec fn moved(before: Launch, after: Launch, ship_speed: Speed) -> Bool {
+  push = wash.push(before.along, before.gap, ship_speed)
+  ahead = (11.5 * after.engine.actual / 20.0 - before.speed) / 2.5 + 0.2 * push
+  drift = free_drift(before, after, ship_speed)
+  gap = before.gap + drift * 0.02
+  crept(before.engine, after.engine)
+    and crept(before.rudder, after.rudder)
+    and after.speed == before.speed + ahead * 0.02
+    and identical(after.along, before.along + (after.speed - ship_speed) * 0.02)
+    and if struck(before, after, ship_speed) {
+      after.gap == 0.0 and after.drift == 1.5
+    } else if gap < 0.0 {
+      after.gap == 0.0 and after.drift == 0.0
+    } else if gap > 13.0 {
+      after.gap == 13.0 and after.drift == 0.0
+    } else {
+      after.gap == gap and after.drift == drift
+    }
+}
+
+// Says that this step would have taken some of the launch into the ship's side.
+pub spec fn struck(before: Launch, after: Launch, ship_speed: Speed) -> Bool {
+  before.gap + free_drift(before, after, ship_speed) * 0.02 < 0.0 and -49.0 < after.along < 39.0
+}
+
+// The drift that a step would end with if nothing were in the way.
+spec fn free_drift(before: Launch, after: Launch, ship_speed: Speed) -> F64 {
+  push = wash.push(before.along, before.gap, ship_speed)
+  before.drift + (0.038 * after.rudder.actual * after.speed + push - before.drift / 1.5) * 0.02
+}
+
 pub fn Launch.is_beside_hull(self) -> Bool {
   ship.stern - half_length < @along < ship.shoulder + half_length
+}
+
+// Says that the launch and its machinery are just as they were, whatever its orders are now.
+pub spec fn stayed(before: Launch, after: Launch) -> Bool {
+  identical(
+    (after.along, after.gap, after.speed, after.drift, after.engine.actual, after.rudder.actual),
+    (
+      before.along,
+      before.gap,
+      before.speed,
+      before.drift,
+      before.engine.actual,
+      before.rudder.actual,
+    ),
+  )
 }
 
 // A rudder only bites on water that's flowing past it.
@@ -129,4 +181,13 @@ fn rudder_push(notch: F64, speed: F64) -> F64 { rudder_bite * notch * speed }
 pub proof fn full_rudder_beats_the_suction(mail_ship: Ship, along: F64, gap: Gap) {
   claim rudder_push(F64(full_rudder), mail_ship.speed()) + wash.push(along, gap, mail_ship.speed())
     > 0.1
+}
+
+// A launch that's running straight starts away from the bow, and toward the stern.
+pub proof fn wash_moves_the_launch(before: Launch, after: Launch, mail_ship: Ship) {
+  require moved(before, after, mail_ship.speed())
+  require before.drift == 0.0, after.rudder.actual == 0.0, 0.1 <= before.gap <= 12.9
+
+  claim if 10.0 <= before.along <= 45.0 { after.drift > 0.0 }
+  claim if -45.0 <= before.along <= -10.0 { after.drift < 0.0 }
 }

@@ -103,6 +103,9 @@ pub fn Passage.refusal(self) -> Refusal? {
 pub fn Passage.give(edit self, order: Order) {
   claim mail.follows(old @mail.sacks, @mail.sacks)
 
+  // An order takes no time, and doesn't move the launch or its machinery.
+  claim @ship == old @ship and @steps == old @steps and launch.stayed(old @launch, @launch)
+
   // Nothing is thrown after the headland.
   claim if @ship.speed() * motion.seconds(@steps) >= 1000.0 { identical(@mail, old @mail) }
 
@@ -126,6 +129,9 @@ pub fn Passage.advance(edit self) {
   // The ship never waits.
   claim @ship == old @ship and @steps == old @steps + if (old self).is_over() { 0 } else { 1 }
   claim mail.follows(old @mail.sacks, @mail.sacks)
+
+  // The launch feels the wash of this ship.
+  claim if not (old self).is_over() { launch.moved(old @launch, @launch, @ship.speed()) }
 
   if @is_over() { return }
   @steps += 1

@@ -22,7 +22,12 @@ pub table Ship  | title: Str      | knots: F64 | hatch: F64 | waves: F64 | roll:
 
 pub type Speed = F64 where 0.0 <= it <= 12.0
 
-pub fn Ship.speed(self) -> Speed { @knots * knot }
+pub fn Ship.speed(self) -> Speed {
+  // A knot is 1,852 m an hour.
+  claim (result * 3600.0 / 1852.0 - @knots).abs() < 0.01
+
+  @knots * knot
+}
 
 test "each ship is faster than the one before, and has its hatch in its side" {
   expect Ship.all.map(ship => ship.speed()).is_sorted()
