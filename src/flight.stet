@@ -22,6 +22,14 @@ pub type Landing = aboard(Vessel) | water
 // vessels stood still. But the sack also takes the velocity of the deck that it leaves, and the
 // other deck moves on. Allowing for those two is the player's job.
 pub fn release(from: Vessel, now: Decks) -> Body {
+  // It starts a meter above the thrower's deck.
+  spec deck = if from is :launch { now.launch } else { now.hatch }
+  claim if is_ordinary(deck) {
+    result.at.along == deck.at.along
+      and result.at.out == deck.at.out
+      and result.at.up == deck.at.up + 1.0
+  }
+
   thrower = now.of(from)
   hands = thrower.at.plus(Vector { up: hand_height })
   target = match from {
@@ -32,6 +40,19 @@ pub fn release(from: Vessel, now: Decks) -> Body {
   Body { at: hands, velocity: thrower.velocity.plus(swing(target.minus(hands))) }
 }
 
+// A sack takes all of the motion of the deck that it leaves, and none of the other's.
+pub proof fn sack_takes_the_throwers_motion(from: Vessel, now: Decks) {
+  require is_ordinary(now.launch), is_ordinary(now.hatch)
+
+  spec still = Decks { launch: Body { at: now.launch.at }, hatch: Body { at: now.hatch.at } }
+  spec from_rest = release(from, still).velocity
+  spec deck = if from is :launch { now.launch.velocity } else { now.hatch.velocity }
+  spec sack = release(from, now).velocity
+  claim (sack.along - from_rest.along - deck.along).abs() < 1e-9
+  claim (sack.out - from_rest.out - deck.out).abs() < 1e-9
+  claim (sack.up - from_rest.up - deck.up).abs() < 1e-9
+}
+
 // Returns the velocity that carries a sack this far. A longer throw stays up for longer.
 fn swing(distance: Vector) -> Vector {
   seconds = 0.7 + 0.07 * distance.out.abs()
@@ -40,6 +61,17 @@ fn swing(distance: Vector) -> Vector {
 
 // Returns the sack after it has fallen freely for this long.
 pub fn coast(sack: Body, seconds: F64) -> Body {
+  // Nothing but gravity acts on it.
+  claim if is_ordinary(sack) and 0.0 <= seconds <= 2.0 {
+    Body { at, velocity } = sack
+    (result.at.along - (at.along + velocity.along * seconds)).abs() < 1e-9
+      and (result.at.out - (at.out + velocity.out * seconds)).abs() < 1e-9
+      and (result.at.up - (at.up + velocity.up * seconds - 4.905 * seconds * seconds)).abs() < 1e-9
+      and result.velocity.along == velocity.along
+      and result.velocity.out == velocity.out
+      and result.velocity.up == velocity.up - 9.81 * seconds
+  }
+
   velocity = sack.velocity.minus(Vector { up: gravity * seconds })
   Body { at: sack.at.plus(sack.velocity.plus(velocity).times(seconds / 2.0)), velocity }
 }
@@ -82,4 +114,12 @@ spec fn is_on_deck(sack: Vector, deck: Vector) -> Bool {
   (sack.along - deck.along).abs() <= 4.0
     and (sack.out - deck.out).abs() <= 0.75
     and -0.35 <= sack.up - deck.up <= 0.0
+}
+
+// Says that a body is within 100 m of midships and 100 m/s of the ship's motion, in each direction.
+// That's all that a toss comes near, and it keeps rounding small.
+spec fn is_ordinary(body: Body) -> Bool { is_small(body.at) and is_small(body.velocity) }
+
+spec fn is_small(vector: Vector) -> Bool {
+  vector.along.abs() <= 100.0 and vector.out.abs() <= 100.0 and vector.up.abs() <= 100.0
 }
