@@ -88,6 +88,9 @@ pub fn advance(edit sack: Body, now: Decks) -> Landing? {
   claim if is_on_deck(sack.at, now.launch.at) { result is some(:aboard(_)) }
   claim if sack.at.up <= now.sea() { result is not none }
 
+  claim result == landing_of(old sack, now)
+  claim if result != some(:aboard(:ship)) { identical(sack, flown(old sack)) }
+
   sack = coast(sack, step)
   if sack.at.out < 0.0 {
     from_sill = sack.at.minus(now.hatch.at)
@@ -102,6 +105,20 @@ pub fn advance(edit sack: Body, now: Decks) -> Landing? {
     from_deck.along.abs() <= launch.half_length and from_deck.out.abs() <= launch.half_beam
   if is_over_deck and -deck_depth <= from_deck.up <= 0.0 { return :aboard(:launch) }
   if sack.at.up <= now.sea() { :water } else { none }
+}
+
+// Where the next step brings this sack down, if it does.
+pub spec fn landing_of(sack: Body, now: Decks) -> Landing? {
+  if is_in_hatch(coast(sack, step).at, now.hatch.at) { return :aboard(:ship) }
+  if is_on_deck(flown(sack).at, now.launch.at) { return :aboard(:launch) }
+  if flown(sack).at.up <= now.launch.at.up - 0.6 { :water } else { none }
+}
+
+// The sack a step later, unless the hatch takes it. It falls freely, or comes back off the plating.
+pub spec fn flown(sack: Body) -> Body {
+  free = coast(sack, step)
+  if not (free.at.out < 0.0) { return free }
+  Body { at: Vector { ..free.at, out: 0.0 }, velocity: Vector { ..free.velocity, out: 0.6 } }
 }
 
 // The hatch is 5 m wide and 1.9 m high.

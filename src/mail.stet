@@ -74,6 +74,15 @@ pub fn Mail.advance(edit self, now: Decks) -> (Sack, Vector)? {
     @sacks[i] == (old @sacks)[i] or (old @sacks)[i].place is :air
   }
 
+  claim flew(old self, self, now)
+
+  // A landing is reported once, with the sack as it's now recorded and the spot where it fell.
+  claim (result is not none) == (old @airborne is not none and @airborne is none)
+  claim if result is some((sack, spot)) and old @airborne is some(was) {
+    sack == @sacks[was.index]
+      and (sack.place == :aboard(:ship) or identical(spot, flight.flown(was.body).at))
+  }
+
   edit flying = @airborne else return none
   index = flying.index
   landing = try flight.advance(edit flying.body, now)
@@ -85,6 +94,20 @@ pub fn Mail.advance(edit self, now: Decks) -> (Sack, Vector)? {
 
   @airborne = none
   (@sacks[index], spot)
+}
+
+// Says that any sack in the air went on for a step between these decks, and that if it came down,
+// it's recorded where it fell.
+pub spec fn flew(before: Mail, after: Mail, now: Decks) -> Bool {
+  was = before.airborne else return after.airborne is none
+  match flight.landing_of(was.body, now) {
+    some(:aboard(vessel)) =>
+      after.airborne is none and after.sacks[was.index].place == :aboard(vessel)
+    some(:water) => after.airborne is none and after.sacks[was.index].place is :water
+    none => after.airborne is some(flying)
+      and flying.index == was.index
+      and identical(flying.body, flight.flown(was.body))
+  }
 }
 
 // Knocks the last of the island's sacks off the launch, and returns it, unless they've all gone.

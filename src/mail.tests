@@ -7,6 +7,8 @@ fn alongside(rising: F64 = 0.0, out: F64 = 4.0) -> Decks {
 }
 
 fn Mail.fly(edit self, now: Decks) -> Sack {
+  require @airborne is none, @next() is not none
+
   @toss(now)
   loop {
     if @advance(now) is some((sack, _)) { return sack }

@@ -133,6 +133,9 @@ pub fn Passage.advance(edit self) {
   // The launch feels the wash of this ship.
   claim if not (old self).is_over() { launch.moved(old @launch, @launch, @ship.speed()) }
 
+  // A sack meets the decks where they are at the end of this step.
+  claim mail.flew(old @mail, @mail, @decks())
+
   if @is_over() { return }
   @steps += 1
 
