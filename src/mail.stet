@@ -62,6 +62,13 @@ pub fn Mail.toss(edit self, now: Decks) {
     and (old @sacks)[flying.index].is_waiting()
     and identical(flying.body, flight.release(@sacks[flying.index].from, now))
 
+  // It's the first sack that's waiting, and no other moves.
+  claim if @airborne is some(flying) {
+    every i in 0..flying.index { not (old @sacks)[i].is_waiting() }
+  }
+
+  claim every i in 0..sack_count { @sacks[i] == (old @sacks)[i] or @sacks[i].place is :air }
+
   index = @sacks.find_where(sack => sack.is_waiting()) else panic("no sack is waiting")
   @sacks[index].place = :air
   @airborne = Airborne { index, body: flight.release(@sacks[index].from, now) }
@@ -113,11 +120,30 @@ pub spec fn flew(before: Mail, after: Mail, now: Decks) -> Bool {
 // Knocks the last of the island's sacks off the launch, and returns it, unless they've all gone.
 pub fn Mail.spill(edit self) -> Sack? {
   claim follows(old @sacks, @sacks) and identical(@airborne, old @airborne)
+  claim every i in 0..sack_count {
+    @sacks[i].place == if is_spillable(old @sacks, i) { :water } else { (old @sacks)[i].place }
+  }
+
+  // It returns the sack that went, if one did.
+  claim every i in 0..sack_count {
+    if is_spillable(old @sacks, i) { result == some(@sacks[i]) }
+  }
+
+  claim if result is not none { @sacks != old @sacks }
 
   index = try @sacks.find_last_where(sack => sack.from is :launch and sack.is_waiting())
   @sacks[index].place = :water
   @sacks[index]
 }
+
+// Says that this is the last of the island's sacks that's still in the launch.
+pub spec fn is_spillable(sacks: [Sack], index: Int) -> Bool {
+  0 <= index < sacks.size
+    and is_outgoing(sacks[index])
+    and every i in index + 1..sacks.size { not is_outgoing(sacks[i]) }
+}
+
+spec fn is_outgoing(sack: Sack) -> Bool { sack.from is :launch and sack.place is :aboard(:launch) }
 
 pub data Receipt { exchanged: List<Sack>, soaked: List<Sack>, missed: List<Sack> }
 

@@ -109,6 +109,11 @@ pub fn Passage.give(edit self, order: Order) {
   // Nothing is thrown after the headland.
   claim if @ship.speed() * motion.seconds(@steps) >= 1000.0 { identical(@mail, old @mail) }
 
+  // Only a toss that's allowed moves a sack, and that only into the air.
+  claim if not (order is :toss and (old self).refusal() is none) { identical(@mail, old @mail) }
+  claim every i, sack in @mail.sacks { sack == (old @mail.sacks)[i] or sack.place is :air }
+  claim @bracing_until == old @bracing_until
+
   // A toss that's allowed is made at once, from the decks as they are.
   claim if order is :toss and (old self).refusal() is none {
     @mail.airborne is some(flying)
@@ -136,6 +141,22 @@ pub fn Passage.advance(edit self) {
   // A sack meets the decks where they are at the end of this step.
   claim mail.flew(old @mail, @mail, @decks())
 
+  // A strike spills the last of the island's waiting sacks, unless the crew are still holding on
+  // from one in the last five seconds. Nothing else moves a sack that's on a vessel.
+  claim every i, sack in old @mail.sacks {
+    is_spilled = was_jolted(old self, self) and mail.is_spillable(old @mail.sacks, i)
+    sack.place is :air or @mail.sacks[i].place == if is_spilled { :water } else { sack.place }
+  }
+
+  claim @bracing_until == if was_jolted(old self, self) { @steps + 250 } else { old @bracing_until }
+
+  // A player who keeps off the hull never loses a sack that wasn't thrown, and nor does the ship.
+  claim every i, sack in old @mail.sacks {
+    if sack.place is :aboard(vessel) and (vessel is :ship or @launch.gap > 0.0) {
+      @mail.sacks[i] == sack
+    }
+  }
+
   if @is_over() { return }
   @steps += 1
 
@@ -148,4 +169,11 @@ pub fn Passage.advance(edit self) {
     @news = News { event: :landed(sack, at), step: @steps }
     @fetching_until = @steps + fetching_time
   }
+}
+
+// Says that the launch struck the ship in this step, and that the crew weren't braced for it.
+spec fn was_jolted(before: Passage, after: Passage) -> Bool {
+  not before.is_over()
+    and launch.struck(before.launch, after.launch, before.ship.speed())
+    and after.steps >= before.bracing_until
 }
