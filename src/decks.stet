@@ -21,3 +21,11 @@ pub fn Decks.of(self, vessel: Vessel) -> Body {
 
 // The height of the water between the two vessels.
 pub fn Decks.sea(self) -> F64 { @launch.at.up - launch.freeboard }
+
+// Says that both decks are within the heights and the rates that the heaviest swell gives them.
+pub spec fn is_afloat(now: Decks) -> Bool {
+  -0.81 <= now.launch.at.up <= 2.01
+    and now.launch.velocity.up.abs() <= 2.4
+    and 2.04 <= now.hatch.at.up <= 3.56
+    and now.hatch.velocity.up.abs() <= 0.7
+}

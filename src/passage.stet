@@ -73,6 +73,18 @@ pub fn Passage.pace(self) -> F64 { @launch.speed - @ship.speed() }
 pub fn Passage.push(self) -> F64 { wash.push(@launch.along, @launch.gap, @ship.speed()) }
 
 pub fn Passage.decks(self) -> Decks {
+  // Each deck is where its vessel is, lifted by the swell of this moment, and moves with both.
+  spec boat = result.launch
+  claim identical(boat.at.along, @launch.along) and boat.at.out == @launch.gap + 0.75
+  claim boat.velocity.along == @launch.speed - @ship.speed() and boat.velocity.out == @launch.drift
+  claim rides(boat, 0.6, @swell.of_launch(F64(@steps) * 0.02))
+
+  spec hatch = result.hatch
+  claim hatch.at.along == @ship.hatch and hatch.at.out == 0.0
+  claim hatch.velocity.along == 0.0 and hatch.velocity.out == 0.0
+  claim rides(hatch, 2.8, @swell.of_hatch(F64(@steps) * 0.02))
+  claim decks.is_afloat(result)
+
   bob = @swell.of_launch(@seconds())
   roll = @swell.of_hatch(@seconds())
   Decks {
@@ -89,6 +101,10 @@ pub fn Passage.decks(self) -> Decks {
       velocity: Vector { up: roll.rate },
     },
   }
+}
+
+spec fn rides(deck: Body, mean_height: F64, heave: swell.Heave) -> Bool {
+  deck.at.up == mean_height + heave.height and deck.velocity.up == heave.rate
 }
 
 pub fn Passage.refusal(self) -> Refusal? {

@@ -14,6 +14,9 @@ const highest = 6.0
 const inboard = -2.2
 const outboard = passage.reach_out + 2.0 * launch.half_beam + 0.5
 
+const deckhand_height = 1.4
+const sack_width = 0.7
+
 const splash_seconds = 0.7
 
 // What's to be drawn, worked out once for all the pixels.
@@ -40,6 +43,11 @@ pub fn draw(edit frame: Frame, trip: Passage) {
 // Returns the part of the world that a picture of this size shows, and the width of its pixels.
 // It isn't given the passage, so that the picture can't zoom or slide as the launch moves.
 fn framing(columns: Size, rows: Size) -> (Window, F64) {
+  claim if columns > 0 and rows > 0 {
+    window = result.0
+    window.left <= -2.2 and 7.9 <= window.right and window.bottom <= -1.8 and 6.0 <= window.top
+  }
+
   // A wide picture has more sea to starboard, and a tall one has more above and below.
   height = max(highest - lowest, (outboard - inboard) * F64(2 * rows) / F64(columns))
   spare = (height - (highest - lowest)) / 2.0
@@ -62,6 +70,38 @@ pub proof fn both_decks_are_in_view(trip: Passage, columns: Size, rows: Size) {
   spec window = framing(columns, rows).0
   claim window.left < -1.5 and trip.decks().launch.at.out + launch.half_beam < window.right
   claim window.bottom <= -1.8 and 6.0 <= window.top
+
+  claim shows_the_toss(window, trip.decks())
+
+  prove trip.launch.gap <= 6.0
+  prove trip.decks().launch.at.out == trip.launch.gap + 0.75
+  prove 0.75 <= trip.decks().launch.at.out <= 6.76
+  swell_stays_in_view(window, trip.decks())
+}
+
+// Says that the hatch, the launch's waterline and the deckhand's head are within the window's
+// height, and that a sack that's ready on either deck is at least its own width from every edge.
+spec fn shows_the_toss(window: Window, now: Decks) -> Bool {
+  window.bottom < now.hatch.at.up
+    and now.hatch.at.up + decks.hatch_height < window.top
+    and window.bottom < now.sea()
+    and now.launch.at.up + deckhand_height < window.top
+    and has_room(window, flight.release(:launch, now).at)
+    and has_room(window, flight.release(:ship, now).at)
+}
+
+spec fn has_room(window: Window, sack: Vector) -> Bool {
+  window.left < sack.out - sack_width
+    and sack.out + sack_width < window.right
+    and window.bottom < sack.up - sack_width
+    and sack.up + sack_width < window.top
+}
+
+proof fn swell_stays_in_view(window: Window, now: Decks) {
+  require window.left <= -2.2, 7.9 <= window.right, window.bottom <= -1.8, 6.0 <= window.top
+  require decks.is_afloat(now), 0.75 <= now.launch.at.out <= 6.76, now.hatch.at.out == 0.0
+
+  claim shows_the_toss(window, now)
 }
 
 // A pixel is as tall as it's wide, so nothing is stretched.
@@ -114,7 +154,7 @@ fn splash_of(trip: Passage) -> Splash? {
 }
 
 fn Scene.ink_at(self, out: F64, up: F64) -> Ink {
-  if @sack is some(at) and is_near(at, out, up, @pixel * max((0.7 / @pixel).round(), 1.0)) {
+  if @sack is some(at) and is_near(at, out, up, @pixel * max((sack_width / @pixel).round(), 1.0)) {
     return :sack
   }
 
@@ -143,7 +183,10 @@ fn Scene.launch_ink(self, out: F64, up: F64) -> Ink? {
 
   // The deckhand.
   from_hand = out - @now.launch.at.out - 0.45
-  if from_hand.abs() > max(@pixel, 0.35) / 2.0 or not (0.0 < height < 1.4) { return none }
+  if from_hand.abs() > max(@pixel, 0.35) / 2.0 or not (0.0 < height < deckhand_height) {
+    return none
+  }
+
   if height > 1.05 { :sand } else { :red }
 }
 
