@@ -30,6 +30,8 @@ pub fn release(from: Vessel, now: Decks) -> Body {
       and result.at.up == deck.at.up + 1.0
   }
 
+  claim if decks.is_afloat(now) and is_in_reach(now) { is_tossed(result) }
+
   thrower = now.of(from)
   hands = thrower.at.plus(Vector { up: hand_height })
   target = match from {
@@ -55,6 +57,11 @@ pub proof fn sack_takes_the_throwers_motion(from: Vessel, now: Decks) {
 
 // Returns the velocity that carries a sack this far. A longer throw stays up for longer.
 fn swing(distance: Vector) -> Vector {
+  // These are the steepest swings up to the hatch and down from it.
+  spec is_near = 0.75 <= distance.out.abs() <= 6.76
+  claim if is_near and -5.4 <= distance.up <= 4.33 { -4.0 <= result.up <= 9.47 }
+  claim if is_near and -5.4 <= distance.up <= 0.0 { result.up <= 5.8 }
+
   seconds = 0.7 + 0.07 * distance.out.abs()
   distance.times(1.0 / seconds).plus(Vector { up: gravity * seconds / 2.0 })
 }
@@ -90,6 +97,7 @@ pub fn advance(edit sack: Body, now: Decks) -> Landing? {
 
   claim result == landing_of(old sack, now)
   claim if result != some(:aboard(:ship)) { identical(sack, flown(old sack)) }
+  claim if result is none and is_tossed(old sack) and decks.is_afloat(now) { is_tossed(sack) }
 
   sack = coast(sack, step)
   if sack.at.out < 0.0 {
@@ -119,6 +127,44 @@ pub spec fn flown(sack: Body) -> Body {
   free = coast(sack, step)
   if not (free.at.out < 0.0) { return free }
   Body { at: Vector { ..free.at, out: 0.0 }, velocity: Vector { ..free.velocity, out: 0.6 } }
+}
+
+// Says that a sack is above the deepest trough, and has no more energy in its rise and fall than
+// the hardest toss gives it. The middle term shrinks at each step by more than rounding can add.
+pub spec fn is_tossed(sack: Body) -> Bool {
+  height = sack.at.up
+  rate = sack.velocity.up
+  -1.5 <= height <= 11.0
+    and rate.abs() <= 15.5
+    and rate * rate + 0.01 * rate + 19.62 * height <= 202.0
+}
+
+spec fn is_in_reach(now: Decks) -> Bool {
+  0.75 <= now.launch.at.out <= 6.76 and now.hatch.at.out == 0.0
+}
+
+// Says that a sack was above the launch's deck, and a step later is straight under it or on it,
+// however far down.
+pub spec fn reaches_deck(sack: Body, before: Decks, now: Decks) -> Bool {
+  at = flown(sack).at
+  deck = now.launch.at
+  sack.at.up > before.launch.at.up
+    and at.up <= deck.up
+    and (at.along - deck.along).abs() <= 4.0
+    and (at.out - deck.out).abs() <= 0.75
+}
+
+// A sack is only looked at once a step, but it never falls far enough in one to miss the deck. How
+// far the deck rises to meet it depends on `sin`, so the 5 cm is only tested.
+pub proof fn never_skips_the_deck(sack: Body, before: Decks, now: Decks) {
+  require is_tossed(sack), decks.is_afloat(before), decks.is_afloat(now)
+
+  claim if reaches_deck(sack, before, now) and now.launch.at.up <= before.launch.at.up + 0.05 {
+    landing_of(sack, now) is some(:aboard(_))
+  }
+
+  prove if sack.at.up >= -0.81 { sack.velocity.up >= -14.8 }
+  prove if sack.at.up >= -0.81 { flown(sack).at.up >= sack.at.up - 0.299 }
 }
 
 // The hatch is 5 m wide and 1.9 m high.

@@ -37,6 +37,7 @@ pub type Passage {
   fetching_until: Int = 0,
   bracing_until: Int = 0,
 }
+  claim if @mail.airborne is some(flying) { flight.is_tossed(flying.body) }
 
 // The launch starts ahead of the ship and going slowly, so the bow wave is the first thing it
 // meets.
@@ -156,6 +157,18 @@ pub fn Passage.advance(edit self) {
 
   // A sack meets the decks where they are at the end of this step.
   claim mail.flew(old @mail, @mail, @decks())
+
+  // A sack that comes down over the launch doesn't go through its deck between two steps.
+  claim if old @mail.airborne is some(flying) {
+    before = (old self).decks()
+    is_gentle = @decks().launch.at.up <= before.launch.at.up + 0.05
+    not (is_gentle and flight.reaches_deck(flying.body, before, @decks()))
+      or @mail.sacks[flying.index].place is :aboard(_)
+  } by {
+    if old @mail.airborne is some(flying) {
+      flight.never_skips_the_deck(flying.body, (old self).decks(), @decks())
+    }
+  }
 
   // A strike spills the last of the island's waiting sacks, unless the crew are still holding on
   // from one in the last five seconds. Nothing else moves a sack that's on a vessel.
