@@ -34,6 +34,9 @@ pub type Mail { pub readonly sacks: List<Sack>, pub readonly airborne: Airborne?
 pub fn Mail.new() -> Mail {
   claim every sack in result.sacks { sack.is_waiting() }
 
+  // The island's sacks and the ship's come by turns.
+  claim every i, sack in result.sacks { (sack.from is :launch) == (i % 2 == 0) }
+
   Mail {
     sacks: List.filled_by(sack_count, index => {
       from: Vessel = if index % 2 == 0 { :launch } else { :ship }

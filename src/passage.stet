@@ -51,8 +51,18 @@ pub fn Passage.distance_run(self) -> F64 { @ship.speed() * @seconds() }
 
 fn Passage.is_past_headland(self) -> Bool { @distance_run() >= headland }
 
+spec fn Passage.has_run(self, meters: F64) -> Bool {
+  @ship.speed() * (F64(@steps) * 0.02) >= meters
+}
+
 // A sack that's in the air at the headland is given time to land.
 pub fn Passage.is_over(self) -> Bool {
+  // It isn't cut short while a sack could still cross, and it doesn't outlast the last one.
+  claim result
+    == (not @mail.sacks.any(sack => sack.place is :air)
+      and (@has_run(1000.0) or not @mail.sacks.any(sack => sack.place == :aboard(sack.from))))
+
+  prove if @mail.airborne is some(flying) { @mail.sacks[flying.index].place is :air }
   @mail.airborne is none and (@is_past_headland() or @mail.next() is none)
 }
 
@@ -109,6 +119,15 @@ spec fn rides(deck: Body, mean_height: F64, heave: swell.Heave) -> Bool {
 }
 
 pub fn Passage.refusal(self) -> Refusal? {
+  // A toss is allowed exactly when the launch is in reach and a sack is ready, before the headland.
+  claim (result is none)
+    == (not @has_run(1000.0)
+      and (@ship.hatch - @launch.along).abs() <= 4.0
+      and @launch.gap <= 6.0
+      and @mail.airborne is none
+      and @mail.sacks.any(sack => sack.place == :aboard(sack.from))
+      and @steps >= @fetching_until)
+
   if @is_past_headland() { return :past_headland }
   if @mail.airborne is not none { return :sack_in_air }
   if @mail.next() is none { return :no_sacks }
