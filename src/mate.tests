@@ -33,6 +33,42 @@ test "good steering and timing exchange every sack with every ship" {
   expect receipt.exchanged.size == 12
 }
 
+// Steers only between tosses, since the mate supposes that the orders stay as they are. Expects
+// every sack that's tossed at his call to cross.
+fn play_by_the_call(mail_ship: Ship, seed: u64, delay: Int) -> Receipt {
+  var trip = Passage.new(mail_ship, seed)
+  loop {
+    if trip.receipt() is some(receipt) { return receipt }
+    if trip.steps % 20 == 0 { steer(edit trip, 3.5) }
+    if is_good_moment(trip) {
+      for _ in 0..delay { trip.advance() }
+      trip.give(:toss)
+      index = trip.mail.airborne?.index else panic("the toss was refused")
+      while trip.mail.airborne is not none { trip.advance() }
+      expect trip.mail.sacks[index].is_exchanged()
+    }
+
+    trip.advance()
+  }
+}
+
+type Reaction = Int where 0 <= it <= 20
+
+test "on any swell, a player who answers the call within 0.4 seconds exchanges every sack" (
+  mail_ship: Ship,
+  seed: u64,
+  delay: Reaction,
+) {
+  expect play_by_the_call(mail_ship, seed, delay).exchanged.size == 12
+}
+
+test "the call is good for every reaction, on swells where a toss misses between two that cross" {
+  (mail_ship, seed) = each((Ship.petrel, 29), (:corinna, 132), (:northern_star, 25))
+  expect play_by_the_call(mail_ship, u64(seed), each(0..=20)).exchanged.size == 12
+}
+
+expect play(:petrel, 11429509598260914803, 3.5, 15, trip => is_good_moment(trip)).soaked.is_empty()
+
 test "tossing without looking soaks much of the mail, and more with each ship" {
   soaked = Ship.all.map(mail_ship => {
     List
