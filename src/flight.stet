@@ -53,10 +53,15 @@ pub proof fn sack_takes_the_throwers_motion(from: Vessel, now: Decks) {
   claim (sack.along - from_rest.along - deck.along).abs() < 1e-9
   claim (sack.out - from_rest.out - deck.out).abs() < 1e-9
   claim (sack.up - from_rest.up - deck.up).abs() < 1e-9
+
+  // The swing is a number of modest size, so adding to it loses almost nothing to rounding.
+  prove from_rest.up.abs() <= 1001.0
 }
 
 // Returns the velocity that carries a sack this far. A longer throw stays up for longer.
 fn swing(distance: Vector) -> Vector {
+  claim if distance.out.abs() <= 300.0 and distance.up.abs() <= 300.0 { result.up.abs() <= 1000.0 }
+
   // These are the steepest swings up to the hatch and down from it.
   spec is_near = 0.75 <= distance.out.abs() <= 6.76
   claim if is_near and -5.4 <= distance.up <= 4.33 { -4.0 <= result.up <= 9.47 }
