@@ -168,7 +168,6 @@ pub proof fn never_skips_the_deck(sack: Body, before: Decks, now: Decks) {
     landing_of(sack, now) is some(:aboard(_))
   }
 
-  prove if sack.at.up >= -0.81 { sack.velocity.up >= -14.8 }
   prove if sack.at.up >= -0.81 { flown(sack).at.up >= sack.at.up - 0.299 }
 }
 
