@@ -35,7 +35,10 @@ None.
   out. Reaching the shoals, or that line ahead or astern of the hull, costs nothing.
 - The wash also shoves the launch ahead at the bow, and drags it aft at the stern.
 - Each passage has a new swell, which only moves the decks up and down. Nothing else is random.
-- The mate supposes that the orders stay as they are, so steering after the call can spoil a toss.
+- A sack is judged every fiftieth of a second, so one that passes an edge of the deck or the hatch
+  in that time is caught or lost by where it ends up.
+- The mate calls only when a toss at any moment in the next 0.4 seconds would cross. He supposes that
+  the orders stay as they are, so steering after the call can spoil a toss.
 - The view from astern is scaled by the window alone, so it doesn't zoom or slide as the launch
   moves. A wide window adds sea to starboard, and a tall one adds equally above and below.
 - A passage waits while the terminal is too small. Giving up writes no receipt, and nothing is saved.

@@ -36,28 +36,45 @@ your order, and the bar is how far the engine or the rudder has got.
 - **The wash** is a function of position and the ship's speed alone. From 10 m forward of midships to
   the bow it pushes away, and from 10 m aft to the stern it pulls in. There it's stronger if you're
   10 cm nearer, or the ship is 0.1 m/s faster. Far ahead or astern, there's none.
-- **The engine and the rudder** don't move when an order is given. In each fiftieth of a second they
-  move toward it, by at most a sixteenth of a notch.
-- **Full rudder** at the ship's speed pushes harder than the suction, anywhere beside any ship.
-- **A sack** enters the ship exactly when it meets the hatch, lands in the launch only on its deck,
-  and is soaked only at sea level. That's for the decks that the flight is given. That those are
-  the decks of that moment, that the sack takes the thrower's motion, and that its landing is
-  recorded as it happened, is only tested.
-- **The mail** is always the same twelve sacks, with at most one in the air. One that's exchanged or
-  soaked stays so. The receipt lists each sack once, under the heading for where it is, and is never
-  written with a sack in the air.
+- **The launch** is moved at each step by the wash at its own position beside this ship, by its engine
+  and rudder and by the water's drag. Only the hull, the ship's track and the shoals stop it. It's
+  never inside the hull.
+- **The engine and the rudder** don't move when an order is given. In each step, which is a fiftieth
+  of a second, they move toward it, by at most a sixteenth of a notch.
+- **Full rudder** at the ship's speed pushes harder than the suction, anywhere beside any ship. That
+  the launch then gets clear is only tested.
+- **A toss** is allowed exactly when the launch is in reach and a sack is ready, before the headland.
+  The sack starts a meter above the thrower's deck, takes all of that deck's motion and none of the
+  other's, and falls freely unless it hits the plating. Those figures are proved to within rounding,
+  up to 100 m and 100 m/s. That the swing is aimed at the other deck is only tested.
+- **A landing** is judged at the end of each step, by the decks of that moment, and is recorded where
+  it happened. A sack enters the ship exactly when it meets the hatch, lands in the launch when it
+  meets the deck, and is otherwise soaked when it reaches the sea.
+- **A sack can't skip through the deck.** If it was above the deck, and a step later is straight below
+  it, it has been caught, provided that the deck rose by no more than 5 cm. That the swell never
+  lifts it more is only tested, though at its steepest too.
+- **A strike** throws the launch off, and spills the last of the island's waiting sacks, unless
+  another strike braced the crew in the last five seconds. Nothing but that and a toss moves a sack
+  that's on a vessel.
+- **The mail** is always the same twelve sacks, the island's and the ship's by turns, with at most one
+  in the air. One that's exchanged or soaked stays so. The receipt lists each sack once, under the
+  heading for where it is, and is never written with a sack in the air.
 - **The receipt's remark** is true of the numbers exchanged, soaked and missed, for every result.
   That it's chosen from the lists on the page is only tested, though for every result too.
-- **The ship** goes on at every step until the passage is over, and no order moves a sack after the
+- **The ship** goes on at every step until the passage is over. It's over exactly when no sack is in
+  the air, and either the headland has come or no sack is waiting. No order moves a sack after the
   headland.
 - **The view from astern,** at any size, takes in the water from the hatch to the launch's far side
-  whenever a toss is allowed. It reaches from 1.8 m below the mean sea to 6 m above, and isn't
-  stretched. That the decks stay between those heights, and that the launch, the deckhand, the sack
-  and the hatch are then drawn on the screen, is only tested.
+  whenever a toss is allowed, and isn't stretched. On any swell, its height takes in the whole hatch,
+  the launch from its waterline to the deckhand's head, and the ready sack. That they're then drawn
+  on the screen is only tested.
 
-## What's only tested or checked
+## What's only tested
 
-Tests cover how the wash and the controls move the launch, that full rudder really gets it clear,
-the swell, a sack's arc, that a passage ends, and the screens and keys. A scripted coxswain, with
-only the player's orders, exchanges every sack with every ship on several swells, and soaks many if
-it tosses blind. That the launch is never inside the hull is checked as the game runs.
+The prover can't follow a sine, so it's only tested that the decks rise and fall, and at the rates
+that a sack takes from them. Tests also cover that a passage ends, the two seconds between sacks, and
+the screens, the messages and the keys.
+
+That the game can be won is tested by a scripted coxswain, who has only the player's orders. It
+exchanges every sack with every ship on generated swells, by tossing up to 0.4 seconds after the mate
+would call, and soaks many if it tosses blind.
