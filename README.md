@@ -49,7 +49,8 @@ your order, and the bar is how far the engine or the rudder has got.
   up to 100 m and 100 m/s. That the swing is aimed at the other deck is only tested.
 - **A landing** is judged at the end of each step, by the decks of that moment, and is recorded where
   it happened. A sack enters the ship exactly when it meets the hatch, lands in the launch when it
-  meets the deck, and is otherwise soaked when it reaches the sea.
+  meets the deck, and is otherwise soaked when it reaches the sea. A passage keeps the swell that it
+  began with, so there's no luck in it.
 - **A sack can't skip through the deck.** If it was above the deck, and a step later is straight below
   it, it has been caught, provided that the deck rose by no more than 5 cm. That the swell never
   lifts it more is only tested, though at its steepest too.

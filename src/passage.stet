@@ -141,6 +141,7 @@ pub fn Passage.give(edit self, order: Order) {
 
   // An order takes no time, and doesn't move the launch or its machinery.
   claim @ship == old @ship and @steps == old @steps and launch.stayed(old @launch, @launch)
+  claim identical(@swell, old @swell)
 
   // Nothing is thrown after the headland.
   claim if @ship.speed() * motion.seconds(@steps) >= 1000.0 { identical(@mail, old @mail) }
@@ -174,7 +175,8 @@ pub fn Passage.advance(edit self) {
   // The launch feels the wash of this ship.
   claim if not (old self).is_over() { launch.moved(old @launch, @launch, @ship.speed()) }
 
-  // A sack meets the decks where they are at the end of this step.
+  // A sack meets the decks where the same swell has them at the end of this step.
+  claim identical(@swell, old @swell)
   claim mail.flew(old @mail, @mail, @decks())
 
   // A sack that comes down over the launch doesn't go through its deck between two steps.
