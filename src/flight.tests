@@ -44,6 +44,23 @@ test "a launch that's sheering off or racing past loses the sack" {
   expect toss(each(Vessel.all), calm(5.0, boat: moving)) == :water
 }
 
+// Across 5 m of water a sack flies for 1.1 seconds, and the other deck moves on for that long.
+test "a sack that comes down 3 cm inside the far edge of the deck is caught" {
+  expect toss(:ship, calm(5.0, boat: Vector { out: -0.65 })) == :aboard(:launch)
+}
+
+test "a sack that falls 13 cm short of the deck doesn't get in through the launch's side" {
+  expect toss(:ship, calm(5.0, boat: Vector { out: 0.8 })) == :water
+}
+
+test "a sack that clears the sill by 1 cm goes into the hatch" {
+  expect toss(:launch, calm(5.0, hatch: Vector { up: 0.85 })) == :aboard(:ship)
+}
+
+test "a sack that hits the plating 2 cm above the hatch stays out" {
+  expect toss(:launch, calm(5.0, hatch: Vector { up: -0.88 })) == :water
+}
+
 test "a sack that hits the plating can drop back into a launch that's close in" {
   expect toss(:launch, calm(0.1, boat: Vector { up: 2.0 })) == :aboard(:launch)
 }
