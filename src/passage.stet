@@ -179,6 +179,12 @@ pub fn Passage.advance(edit self) {
   claim identical(@swell, old @swell)
   claim mail.flew(old @mail, @mail, @decks())
 
+  // A sack gets into the launch only from above its deck, and never through its side.
+  claim if old @mail.airborne is some(flying)
+      and @mail.sacks[flying.index].place is :aboard(:launch) {
+    flying.body.at.up > (old self).decks().launch.at.up
+  }
+
   // A sack that comes down over the launch doesn't go through its deck between two steps.
   claim if old @mail.airborne is some(flying) {
     before = (old self).decks()

@@ -145,3 +145,79 @@ test "a sack is caught only where the other deck is when it arrives" (seed: u64,
     expect sack.is_exchanged() == is_on_deck
   }
 }
+
+// Where a sack that's tossed now will be after this long, measured from the deck that it's meant
+// for. It follows the true parabola and the true swell, and not the game's steps.
+fn Passage.true_offset(self, from: decks.Vessel, seconds: F64) -> Vector {
+  Body { at, velocity } = flight.release(from, @decks())
+  sack = at.plus(velocity.times(seconds)).minus(Vector { up: 4.905 * seconds * seconds })
+  then = @seconds() + seconds
+  if from is :launch {
+    return sack.minus(Vector { along: @ship.hatch, up: 2.8 + @swell.of_hatch(then).height })
+  }
+
+  // The launch goes in a straight line from one step to the next.
+  var boat = copy @launch, earlier = copy @launch, overshoot = -seconds
+  while overshoot < 0.0 {
+    earlier = boat
+    _ = boat.advance(@ship.speed())
+    overshoot += 0.02
+  }
+
+  sack.minus(Vector {
+    along: boat.along - (boat.along - earlier.along) * overshoot / 0.02,
+    out: boat.gap - (boat.gap - earlier.gap) * overshoot / 0.02 + 0.75,
+    up: 0.6 + @swell.of_launch(then).height,
+  })
+}
+
+// How far inside the nearest edge of the hatch or the deck that sack will be, at the instant that
+// it reaches the ship's side or the deck's level. It's negative for a miss.
+fn Passage.true_margin(self, from: decks.Vessel) -> F64 {
+  var early = 0.0, late = 3.0
+  while late - early > 1e-5 {
+    middle = (early + late) / 2.0
+    offset = @true_offset(from, middle)
+    is_on_its_way = if from is :launch { offset.out > 0.0 } else { offset.up > 0.0 }
+    if is_on_its_way { early = middle } else { late = middle }
+  }
+
+  spot = @true_offset(from, late)
+  match from {
+    :launch => min(2.5 - spot.along.abs(), min(spot.up, 1.9 - spot.up))
+    :ship => min(4.0 - spot.along.abs(), 0.75 - spot.out.abs())
+  }
+}
+
+type Decimeters = Int where 0 <= it <= 60
+type Engine = Int where 0 <= it <= 20
+type Rudder = Int where -6 <= it <= 6
+
+test "a toss crosses exactly when its true path meets the other deck, to within 2 mm" (
+  mail_ship: Ship,
+  seed: u64,
+  from: decks.Vessel,
+  gap: Decimeters,
+  engine: Engine,
+  rudder: Rudder,
+) {
+  var boat = Launch.new(mail_ship.hatch, F64(gap) / 10.0, engine), sacks = Mail.new()
+  boat.order_rudder(rudder)
+  while sacks.next()?.from != from { _ = sacks.spill() }
+
+  // It tries a toss at every step of a wave.
+  var trip = Passage { ..Passage.new(mail_ship, seed), launch: boat, mail: sacks }
+  while trip.steps < 200 and trip.refusal() is none and trip.mail.next()?.from == from {
+    var tossed = copy trip
+    tossed.give(:toss)
+    index = tossed.mail.airborne?.index else panic("it wasn't tossed")
+    while tossed.mail.airborne is not none { tossed.advance() }
+
+    margin = trip.true_margin(from)
+    if margin.abs() > 0.002 {
+      expect tossed.mail.sacks[index].is_exchanged() == (margin > 0.0)
+    }
+
+    trip.advance()
+  }
+}
