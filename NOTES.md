@@ -35,8 +35,8 @@ None.
   out. Reaching the shoals, or that line ahead or astern of the hull, costs nothing.
 - The wash also shoves the launch ahead at the bow, and drags it aft at the stern.
 - Each passage has a new swell, which only moves the decks up and down. Nothing else is random.
-- A sack is judged every fiftieth of a second, so one that passes an edge of the deck or the hatch
-  in that time is caught or lost by where it ends up.
+- A sack is caught or lost by where its middle crosses the hatch or the deck. One that hits the
+  launch's side is soaked, however near the deck it is.
 - The mate calls only when a toss at any moment in the next 0.4 seconds would cross. He supposes that
   the orders stay as they are, so steering after the call can spoil a toss.
 - The view from astern is scaled by the window alone, so it doesn't zoom or slide as the launch

@@ -47,13 +47,12 @@ your order, and the bar is how far the engine or the rudder has got.
   The sack starts a meter above the thrower's deck, takes all of that deck's motion and none of the
   other's, and falls freely unless it hits the plating. Those figures are proved to within rounding,
   up to 100 m and 100 m/s. That the swing is aimed at the other deck is only tested.
-- **A landing** is judged at the end of each step, by the decks of that moment, and is recorded where
-  it happened. A sack enters the ship exactly when it meets the hatch, lands in the launch when it
-  meets the deck, and is otherwise soaked when it reaches the sea. A passage keeps the swell that it
-  began with, so there's no luck in it.
-- **A sack can't skip through the deck.** If it was above the deck, and a step later is straight below
-  it, it has been caught, provided that the deck rose by no more than 5 cm. That the swell never
-  lifts it more is only tested, though at its steepest too.
+- **A landing** is judged where the sack's path crosses the ship's side or the level of the launch's
+  deck, by the decks of that moment. A sack enters the ship exactly when that's within the hatch,
+  lands in the launch exactly when it comes down within the deck, however fast it falls, and is
+  otherwise soaked when it reaches the sea. It never gets in through the launch's side, and it's
+  recorded where it ended. A passage keeps the swell that it began with, so there's no luck in it.
+  Within a step, the path is taken as straight. That this is true to 2 mm is only tested.
 - **A strike** throws the launch off, and spills the last of the island's waiting sacks, unless
   another strike braced the crew in the last five seconds. Nothing but that and a toss moves a sack
   that's on a vessel.

@@ -12,9 +12,10 @@ fn calm(gap: F64, boat: Vector = Vector {}, hatch: Vector = Vector {}) -> Decks 
 fn toss(from: Vessel, start: Decks) -> Landing {
   var sack = release(from, start), now = copy start
   for _ in 0..500 {
+    before = copy now
     now.launch.at = now.launch.at.plus(now.launch.velocity.times(step))
     now.hatch.at = now.hatch.at.plus(now.hatch.velocity.times(step))
-    if advance(edit sack, now) is some(landing) { return landing }
+    if advance(edit sack, before, now) is some(landing) { return landing }
   }
 
   panic("the sack never came down")
@@ -67,6 +68,6 @@ test "a sack that hits the plating can drop back into a launch that's close in" 
 
 test "a sack follows a parabola" {
   var sack = Body { at: Vector { out: 20.0, up: 9.0 }, velocity: Vector { out: -3.0, up: 2.0 } }
-  for _ in 0..50 { expect advance(edit sack, calm(1.0)) is none }
+  for _ in 0..50 { expect advance(edit sack, calm(1.0), calm(1.0)) is none }
   expect (sack.at.out - 17.0).abs() < 1e-9 and (sack.at.up - 6.095).abs() < 1e-9
 }

@@ -78,13 +78,16 @@ pub fn Mail.toss(edit self, now: Decks) {
 }
 
 // Moves the sack that's in the air on by one step, and if it has landed, returns it and the spot.
-pub fn Mail.advance(edit self, now: Decks) -> (Sack, Vector)? {
+pub fn Mail.advance(edit self, before: Decks, now: Decks) -> (Sack, Vector)? {
   claim follows(old @sacks, @sacks)
   claim every i in 0..sack_count {
     @sacks[i] == (old @sacks)[i] or (old @sacks)[i].place is :air
   }
 
-  claim flew(old self, self, now)
+  claim flew(old self, self, before, now)
+  claim if old @airborne is some(was) and @sacks[was.index].place is :aboard(:launch) {
+    was.body.at.up > before.launch.at.up
+  }
 
   // A landing is reported once, with the sack as it's now recorded and the spot where it fell.
   claim (result is not none) == (old @airborne is not none and @airborne is none)
@@ -95,7 +98,7 @@ pub fn Mail.advance(edit self, now: Decks) -> (Sack, Vector)? {
 
   edit flying = @airborne else return none
   index = flying.index
-  landing = try flight.advance(edit flying.body, now)
+  landing = try flight.advance(edit flying.body, before, now)
   spot = flying.body.at
   @sacks[index].place = match landing {
     :aboard(vessel) => :aboard(vessel)
@@ -106,11 +109,11 @@ pub fn Mail.advance(edit self, now: Decks) -> (Sack, Vector)? {
   (@sacks[index], spot)
 }
 
-// Says that any sack in the air went on for a step between these decks, and that if it came down,
-// it's recorded where it fell.
-pub spec fn flew(before: Mail, after: Mail, now: Decks) -> Bool {
+// Says that any sack in the air went on for a step, while the decks moved from `start` to `end`,
+// and that if it came down, it's recorded where it fell.
+pub spec fn flew(before: Mail, after: Mail, start: Decks, end: Decks) -> Bool {
   was = before.airborne else return after.airborne is none
-  match flight.landing_of(was.body, now) {
+  match flight.landing_of(was.body, start, end) {
     some(:aboard(vessel)) =>
       after.airborne is none and after.sacks[was.index].place == :aboard(vessel)
     some(:water) => after.airborne is none and after.sacks[was.index].place is :water

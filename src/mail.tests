@@ -11,7 +11,7 @@ fn Mail.fly(edit self, now: Decks) -> Sack {
 
   @toss(now)
   loop {
-    if @advance(now) is some((sack, _)) { return sack }
+    if @advance(now, now) is some((sack, _)) { return sack }
   }
 }
 

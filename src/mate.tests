@@ -63,7 +63,14 @@ test "on any swell, a player who answers the call within 0.4 seconds exchanges e
 }
 
 test "the call is good for every reaction, on swells where a toss misses between two that cross" {
-  (mail_ship, seed) = each((Ship.petrel, 29), (:corinna, 132), (:northern_star, 25))
+  (mail_ship, seed) = each(
+    (Ship.petrel, 29),
+    (:petrel, 89),
+    (:corinna, 5),
+    (:corinna, 132),
+    (:northern_star, 25),
+    (:northern_star, 46),
+  )
   expect play_by_the_call(mail_ship, u64(seed), each(0..=20)).exchanged.size == 12
 }
 

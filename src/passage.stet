@@ -37,7 +37,6 @@ pub type Passage {
   fetching_until: Int = 0,
   bracing_until: Int = 0,
 }
-  claim if @mail.airborne is some(flying) { flight.is_tossed(flying.body) }
 
 // The launch starts ahead of the ship and going slowly, so the bow wave is the first thing it
 // meets.
@@ -175,26 +174,14 @@ pub fn Passage.advance(edit self) {
   // The launch feels the wash of this ship.
   claim if not (old self).is_over() { launch.moved(old @launch, @launch, @ship.speed()) }
 
-  // A sack meets the decks where the same swell has them at the end of this step.
+  // A sack meets the decks where the same swell has them during this step.
   claim identical(@swell, old @swell)
-  claim mail.flew(old @mail, @mail, @decks())
+  claim mail.flew(old @mail, @mail, (old self).decks(), @decks())
 
   // A sack gets into the launch only from above its deck, and never through its side.
   claim if old @mail.airborne is some(flying)
       and @mail.sacks[flying.index].place is :aboard(:launch) {
     flying.body.at.up > (old self).decks().launch.at.up
-  }
-
-  // A sack that comes down over the launch doesn't go through its deck between two steps.
-  claim if old @mail.airborne is some(flying) {
-    before = (old self).decks()
-    is_gentle = @decks().launch.at.up <= before.launch.at.up + 0.05
-    not (is_gentle and flight.reaches_deck(flying.body, before, @decks()))
-      or @mail.sacks[flying.index].place is :aboard(_)
-  } by {
-    if old @mail.airborne is some(flying) {
-      flight.never_skips_the_deck(flying.body, (old self).decks(), @decks())
-    }
   }
 
   // A strike spills the last of the island's waiting sacks, unless the crew are still holding on
@@ -214,6 +201,7 @@ pub fn Passage.advance(edit self) {
   }
 
   if @is_over() { return }
+  before = @decks()
   @steps += 1
 
   if @launch.advance(@ship.speed()) and @steps >= @bracing_until {
@@ -221,7 +209,7 @@ pub fn Passage.advance(edit self) {
     @bracing_until = @steps + bracing_time
   }
 
-  if @mail.advance(@decks()) is some((sack, at)) {
+  if @mail.advance(before, @decks()) is some((sack, at)) {
     @news = News { event: :landed(sack, at), step: @steps }
     @fetching_until = @steps + fetching_time
   }

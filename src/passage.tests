@@ -118,34 +118,6 @@ test "any passage ends, with every sack on the receipt" (
   expect listed.sorted() == Mail.new().sacks.map(sack => sack.label).sorted()
 }
 
-test "a sack is caught only where the other deck is when it arrives" (seed: u64, is_first: Bool) {
-  var trip = alongside(seed: seed)
-  if not is_first {
-    trip.give(:toss)
-    while trip.refusal() is :sack_in_air | :fetching { trip.advance() }
-  }
-
-  trip.give(:toss)
-  thrown = trip.mail.airborne else panic("it wasn't tossed")
-  start = trip.seconds()
-  while trip.mail.airborne is not none { trip.advance() }
-
-  // Where a body in free fall has got to by now.
-  time = trip.seconds() - start
-  Body { at, velocity } = thrown.body
-  out = at.out + velocity.out * time
-  up = at.up + velocity.up * time - 4.905 * time * time
-
-  sack = trip.mail.sacks[thrown.index]
-  now = trip.decks()
-  if sack.from is :launch {
-    expect sack.is_exchanged() == (out < 0.0 and 0.0 <= up - now.hatch.at.up <= 1.9)
-  } else {
-    is_on_deck = (out - now.launch.at.out).abs() <= 0.75 and -0.35 <= up - now.launch.at.up <= 0.0
-    expect sack.is_exchanged() == is_on_deck
-  }
-}
-
 // Where a sack that's tossed now will be after this long, measured from the deck that it's meant
 // for. It follows the true parabola and the true swell, and not the game's steps.
 fn Passage.true_offset(self, from: decks.Vessel, seconds: F64) -> Vector {
