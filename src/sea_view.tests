@@ -46,3 +46,33 @@ test "whenever a toss is allowed, both decks are seen in a window of any shape" 
 test "both decks are seen in windows that are slightly tall, very tall and very wide" {
   watch_approach(each((80, 38), (80, 400), (600, 24)), :northern_star, 0, each(Vessel.all))
 }
+
+// Holds station by the hatch for 40 seconds.
+fn on_station(mail_ship: Ship, seed: u64) -> Passage {
+  var trip = Passage.new(mail_ship, seed)
+  while trip.steps < 2000 {
+    if trip.steps % 20 == 0 { coxswain.steer(edit trip, 2.0) }
+    trip.advance()
+  }
+
+  trip
+}
+
+fn message_on_screen(trip: Passage) -> Text {
+  var screen = Frame.new((80, 24))
+  draw(edit screen, trip, false)
+  screen.text().lines()[22].trim()
+}
+
+test "a sack that's spilled just before, as or just after another lands is reported with it" {
+  var trip = on_station(:petrel, 0)
+  for _ in 0..6 { trip.give(:steer_in) }
+  toss_at = each(104, 105, 106)
+  for step in 0..130 {
+    if step == toss_at { trip.give(:toss) }
+    trip.advance()
+  }
+
+  expect trip.mail.sacks[0].is_exchanged() and trip.mail.sacks[10].place is :water
+  expect message_on_screen(trip) == "Crunch! Tax returns overboard. Letters safe in the hatch!"
+}
