@@ -76,3 +76,35 @@ test "a sack that's spilled just before, as or just after another lands is repor
   expect trip.mail.sacks[0].is_exchanged() and trip.mail.sacks[10].place is :water
   expect message_on_screen(trip) == "Crunch! Tax returns overboard. Letters safe in the hatch!"
 }
+
+type TossStep = Int where 0 <= it <= 200
+
+test "whatever becomes of a sack is on the screen for two seconds, whatever else happens" (
+  mail_ship: Ship,
+  seed: u64,
+  first_toss: TossStep,
+) {
+  var trip = on_station(mail_ship, seed), settled_at = Map<Text, Int>()
+  for _ in 0..12 { trip.give(:steer_in) }
+  for step in 0..1000 {
+    if step >= first_toss { trip.give(:toss) }
+    before = copy trip.mail.sacks
+    trip.advance()
+    for index, sack in trip.mail.sacks {
+      if sack != before[index] { settled_at[sack.label] = step }
+    }
+
+    // It looks when some news is fresh, and when some is about to be two seconds old.
+    if settled_at.any((_, at) => step - at is 0 | 99) {
+      message = message_on_screen(trip)
+      for label, at in settled_at {
+        if step - at < 100 { expect message.contains(label) }
+      }
+
+      // It isn't cut off by the edge of the screen.
+      expect message.ends_with(".") or message.ends_with("!")
+    }
+  }
+
+  expect settled_at.size >= 2
+}
