@@ -31,6 +31,8 @@ None.
 - A sack that hits the plating and drops back into the launch is dry, and can be tossed again.
 - Any touch on the hull throws the launch off, and spills the last of the island's sacks that's still
   waiting. No more is spilled for five seconds, and the ship's sacks never are.
+- A landing or a strike is reported for two seconds, side by side if there's one of each. A strike
+  within five seconds of a reported one spills nothing, and isn't reported.
 - The launch stays on the starboard side, between the line of the ship's side and the shoals 13 m
   out. Reaching the shoals, or that line ahead or astern of the hull, costs nothing.
 - The wash also shoves the launch ahead at the bow, and drags it aft at the stern.

@@ -101,6 +101,12 @@ test "the mate says nothing away from the hatch" {
 
 test "a player who waits for the call on the screen gets one only beside the Petrel" {
   mail_ship = each(Ship.all)
-  receipt = play(mail_ship, 1, 3.5, 15, trip => messages_view.describe(trip).text.contains("NOW!"))
+  receipt = play(
+    mail_ship,
+    1,
+    3.5,
+    15,
+    trip => messages_view.describe(trip).any(run => run.text.contains("NOW!")),
+  )
   expect receipt.exchanged.size == if mail_ship is :petrel { 12 } else { 0 }
 }

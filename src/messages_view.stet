@@ -2,7 +2,6 @@
 import extra/tui { Color, Run, Style }
 import ./mail { Sack }
 import ./mate
-import ./motion
 import ./passage { Event, Passage, Refusal }
 
 // As long as the crew take to bring up the next sack.
@@ -10,11 +9,13 @@ const news_seconds = 2.0
 
 pub fn paused() -> Run { loud("Paused. Press P to go on.", :usual) }
 
-pub fn describe(trip: Passage) -> Run {
-  if trip.news is some(news) and motion.seconds(trip.steps - news.step) < news_seconds {
-    return describe_event(news.event)
-  }
+pub fn describe(trip: Passage) -> List<Run> {
+  events = trip.news().filter(((_, age)) => age < news_seconds).map(((event, _)) => event)
+  if events.is_empty() { return [prompt(trip)] }
+  events.map(event => describe_event(event, shares_line: events.size > 1))
+}
 
+fn prompt(trip: Passage) -> Run {
   if trip.refusal() is some(refusal) { return Run { text: advice(refusal) } }
   sack = trip.mail.next() else panic("a toss is allowed with no sack")
   if mate.is_aboard(trip.ship) and mate.is_good_moment(trip) {
@@ -39,11 +40,13 @@ table advice(refusal: Refusal) -> Str {
   :fetching      => "They're bringing up the next sack."
 }
 
-fn describe_event(event: Event) -> Run {
+// A strike that shares its line with a landing comes first, and is told briefly so that both fit.
+fn describe_event(event: Event, shares_line: Bool) -> Run {
   match event {
     :landed(sack, _) => describe_landing(sack)
+    :struck(some(sack)) if shares_line => loud("Crunch! {sack.label} overboard. ", :red)
     :struck(some(sack)) => loud("Crunch! You hit the hull. {sack.label} knocked overboard.", :red)
-    :struck(none) => loud("Crunch! You hit the hull.", :red)
+    :struck(none) => loud("Crunch! You hit the hull. ", :red)
   }
 }
 

@@ -25,14 +25,15 @@ pub type Order = faster | slower | steer_in | steer_out | center_rudder | toss
 pub type Refusal = past_headland | sack_in_air | no_sacks | not_level | too_far | fetching
 
 pub type Event = landed(Sack, at: Vector) | struck(spilled: Sack?)
-pub data News { event: Event, step: Size }
+type News { event: Event, step: Size }
 
 pub type Passage {
   pub readonly ship: Ship,
   pub readonly launch: Launch,
   pub readonly steps: Size = 0,
   pub readonly mail: Mail = Mail.new(),
-  pub readonly news: News? = none,
+  last_strike: News? = none,
+  last_landing: News? = none,
   swell: Swell,
   fetching_until: Int = 0,
   bracing_until: Int = 0,
@@ -45,6 +46,13 @@ pub fn Passage.new(mail_ship: Ship, seed: u64) -> Passage {
 }
 
 pub fn Passage.seconds(self) -> F64 { motion.seconds(@steps) }
+
+// The last strike and the last landing, each with how many seconds ago it was.
+pub fn Passage.news(self) -> List<(Event, F64)> {
+  [@last_strike, @last_landing]
+    .filter_map(news => news)
+    .map(news => (news.event, motion.seconds(@steps - news.step)))
+}
 
 pub fn Passage.distance_run(self) -> F64 { @ship.speed() * @seconds() }
 
@@ -205,12 +213,12 @@ pub fn Passage.advance(edit self) {
   @steps += 1
 
   if @launch.advance(@ship.speed()) and @steps >= @bracing_until {
-    @news = News { event: :struck(@mail.spill()), step: @steps }
+    @last_strike = News { event: :struck(@mail.spill()), step: @steps }
     @bracing_until = @steps + bracing_time
   }
 
   if @mail.advance(before, @decks()) is some((sack, at)) {
-    @news = News { event: :landed(sack, at), step: @steps }
+    @last_landing = News { event: :landed(sack, at), step: @steps }
     @fetching_until = @steps + fetching_time
   }
 }

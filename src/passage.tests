@@ -80,7 +80,7 @@ test "one sack flies at a time, and the next takes two seconds to bring up" {
 test "a strike spills one sack, and no more for five seconds" {
   var trip = alongside(gap: 1.0)
   for _ in 0..6 { trip.give(:steer_in) }
-  while trip.news is none { trip.advance() }
+  while trip.news().is_empty() { trip.advance() }
   expect trip.soaked() == 1
   trip.run(249)
   expect trip.soaked() == 1

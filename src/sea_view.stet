@@ -22,8 +22,8 @@ pub fn draw(edit frame: Frame, trip: Passage, is_paused: Bool) {
   frame.put_frame(0, plan_rows + 1, section)
 
   gauges_view.draw(edit frame, frame.columns - gauges_view.columns, plan_rows + 1, trip)
-  message = if is_paused { messages_view.paused() } else { messages_view.describe(trip) }
-  frame.put_row(1, frame.rows - 2, [message])
+  message = if is_paused { [messages_view.paused()] } else { messages_view.describe(trip) }
+  frame.put_row(1, frame.rows - 2, message)
   frame.put(1, frame.rows - 1, keys, Style { dim: true })
 }
 

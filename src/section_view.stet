@@ -4,7 +4,7 @@ import ./decks { Decks }
 import ./flight
 import ./launch
 import ./motion { Vector }
-import ./passage { Passage }
+import ./passage { Event, Passage }
 import ./picture { Ink, Window }
 
 // Every picture shows at least this much, in meters. There's some water beyond the farthest launch
@@ -29,7 +29,7 @@ type Scene {
   is_level: Bool,
   sack: Vector?,
   path: List<Vector>,
-  splash: Splash?,
+  splashes: List<Splash>,
 }
 
 type Splash { out: F64, age: F64 }
@@ -130,7 +130,7 @@ fn Scene.new(trip: Passage, pixel: F64) -> Scene {
     is_level: trip.is_level(),
     sack: trip.mail.airborne?.body.at else ready?.at,
     path: if ready is some(body) { path_of(body) } else { [] },
-    splash: splash_of(trip),
+    splashes: trip.news().filter_map(((event, age)) => splash_of(trip, event, age)),
   }
 }
 
@@ -142,11 +142,9 @@ fn path_of(sack: motion.Body) -> List<Vector> {
     .filter(at => at.out > -0.4)
 }
 
-fn splash_of(trip: Passage) -> Splash? {
-  news = try trip.news
-  age = motion.seconds(trip.steps - news.step)
+fn splash_of(trip: Passage, event: Event, age: F64) -> Splash? {
   if age > splash_seconds { return none }
-  match news.event {
+  match event {
     :landed(sack, at) if sack.place is :water => Splash { out: at.out, age }
     :struck(some(_)) => Splash { out: trip.launch.gap + 2.0 * launch.half_beam + 0.5, age }
     :landed(_, _) | :struck(none) => none
@@ -161,7 +159,7 @@ fn Scene.ink_at(self, out: F64, up: F64) -> Ink {
   depth = @surface(out) - up
   if depth < 0.0 and @path.any(at => is_near(at, out, up, @pixel)) { return :white }
   if @launch_ink(out, up) is some(ink) { return ink }
-  if @is_spray(out, -depth) { return :white }
+  if @splashes.any(splash => splash.is_spray(out, -depth)) { return :white }
   if depth >= 0.0 {
     return if depth < @pixel { :foam } else if depth < 1.2 { :heaped } else { :sea }
   }
@@ -197,8 +195,7 @@ fn Scene.ship_ink(self, out: F64, up: F64) -> Ink {
 }
 
 // Two jets that rise, spread and fall back.
-fn Scene.is_spray(self, out: F64, height: F64) -> Bool {
-  splash = @splash else return false
-  peak = 12.0 * splash.age * (splash_seconds - splash.age)
-  0.0 < height < peak and ((out - splash.out).abs() - height * splash.age - 0.15).abs() < 0.2
+fn Splash.is_spray(self, out: F64, height: F64) -> Bool {
+  peak = 12.0 * @age * (splash_seconds - @age)
+  0.0 < height < peak and ((out - @out).abs() - height * @age - 0.15).abs() < 0.2
 }

@@ -1,3 +1,5 @@
+import ./coxswain
+
 // Lets the Petrel come up until its hatch is level with a launch that has steered in.
 fn level_with_hatch() -> Passage {
   var trip = Passage.new(:petrel, 1)
@@ -29,4 +31,20 @@ test "the dotted path is the one that the sack then flies" {
   scene = Scene.new(trip, 0.1)
   expect scene.sack is some(at) and is_near(at, promised.out, promised.up, 1e-6)
   expect scene.path.is_empty() and scene.ink_at(promised.out, promised.up) == :sack
+}
+
+test "a spilled sack still makes its splash when another lands in the same step" {
+  var trip = Passage.new(:petrel, 0)
+  for step in 0..2140 {
+    if step < 2000 and step % 20 == 0 { coxswain.steer(edit trip, 2.0) }
+    if step == 2000 {
+      for _ in 0..6 { trip.give(:steer_in) }
+    }
+
+    if step == 2105 { trip.give(:toss) }
+    trip.advance()
+  }
+
+  expect trip.mail.sacks[0].is_exchanged() and trip.mail.sacks[10].place is :water
+  expect Scene.new(trip, 0.1).splashes.size == 1
 }
