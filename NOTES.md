@@ -1,7 +1,12 @@
 # Notes
 
 ## Open questions
-None.
+1. **Should the mate allow for steering after his call?** He supposes that the orders stay as they
+   are, so a player who keeps steering loses about one called sack in a thousand. He could call
+   only when a toss would survive a notch either way, but he'd call less often.
+2. **Should the sea keep moving when a passage is over?** The last moment is held still for a second
+   and a half, so a last sack that's soaked gets its message but no splash. The swell and the
+   splash could play on until the receipt.
 
 ## Rules that must always hold
 1. **The water is fair.** The bow pushes me away and the stern sucks me in. How hard depends only on

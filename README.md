@@ -52,7 +52,8 @@ your order, and the bar is how far the engine or the rudder has got.
   lands in the launch exactly when it comes down within the deck, however fast it falls, and is
   otherwise soaked when it reaches the sea. It never gets in through the launch's side, and it's
   recorded where it ended. A passage keeps the swell that it began with, so there's no luck in it.
-  Within a step, the path is taken as straight. That this is true to 2 mm is only tested.
+  The path is taken as straight within a step, and the crossing is proved to within rounding. That
+  this matches the true curve and swell to 2 mm is only tested.
 - **A strike** throws the launch off, and spills the last of the island's waiting sacks, unless
   another strike braced the crew in the last five seconds. Nothing but that and a toss moves a sack
   that's on a vessel.
@@ -72,9 +73,9 @@ your order, and the bar is how far the engine or the rudder has got.
 ## What's only tested
 
 The prover can't follow a sine, so it's only tested that the decks rise and fall, and at the rates
-that a sack takes from them. Tests also cover that a passage ends, the two seconds between sacks, and
-the screens, the messages and the keys.
+that a sack takes from them. Tests also cover that a passage ends, the two seconds between sacks, which
+way each order moves the engine or the rudder, and the screens, the messages and the keys.
 
 That the game can be won is tested by a scripted coxswain, who has only the player's orders. It
 exchanges every sack with every ship on generated swells, by tossing up to 0.4 seconds after the mate
-would call, and soaks many if it tosses blind.
+would call, without steering in between. It soaks many if it tosses blind.
