@@ -38,7 +38,7 @@ fn Astern.whole(self) -> Area {
 // The smallest area that holds all of this ink.
 pub fn Astern.find(self, ink: Ink) -> Area? { @find_in(@whole(), ink) }
 
-fn Astern.find_in(self, area: Area, ink: Ink) -> Area? {
+pub fn Astern.find_in(self, area: Area, ink: Ink) -> Area? {
   var xs = List<Int>(), ys = List<Int>()
   for y in area.top..area.bottom {
     for x in area.left..area.right {

@@ -1,5 +1,7 @@
 // A Session runs the view with no terminal.
 import ./astern { Area, Astern }
+import ./coxswain
+import ./mate
 import ./passage { Passage }
 
 const up = "\x1b[A"
@@ -192,4 +194,122 @@ test "the decks keep their places at 80 by 24 and at 130 by 40" {
   seen = Astern.on(game.frame())
   expect seen.fault(game.trip()) is none
   expect seen.find(:lamp) == hatch and seen.find(:launch) == boat
+}
+
+fn message(screen: Str) -> Text { screen.lines()[22].trim() }
+
+fn gauges(screen: Str) -> List<List<Char>> {
+  screen.lines()[11..22].map(line => copy line.pad_end(80).char_list()[42..])
+}
+
+// Leaves the launch alone beside the Northern Star, and stops a second before the headland.
+fn near_headland() -> Game {
+  var game = Game {}
+  _ = game.press("w\r")
+  while game.trip().seconds() < 107.0 { game.app.advance() }
+  game
+}
+
+fn at_headland() -> Game {
+  var game = near_headland()
+  while not game.wait(1).contains("headland    0 m") {}
+  game
+}
+
+test "the sea goes on at the headland, while the gauges keep their readings" {
+  var game = at_headland()
+  early = game.wait(5)
+  early_view = Astern.on(game.frame())
+  late = game.wait(13)
+  expect Astern.on(game.frame()) != early_view and gauges(late) == gauges(early)
+  for screen in [early, late] {
+    expect message(screen) == "The headland! The ship stands out to sea."
+  }
+
+  expect game.wait(22).contains("EXCHANGED 0             SOAKED 0                MISSED 12")
+}
+
+test "a pause after the headland holds the sea still, and the receipt back" {
+  var game = at_headland()
+  _ = game.wait(10)
+  expect game.press("p").contains("Paused")
+  paused = game.frame().runs()
+  _ = game.wait(125)
+  expect game.frame().runs() == paused
+  _ = game.press("p")
+  expect game.wait(27).contains("The headland!")
+  expect game.wait(2).contains("MISSED 12")
+}
+
+// Has the coxswain hold the launch this far from the hatch for one more step.
+fn Game.hold_station(edit self, gap: F64) {
+  trip = @trip()
+  if trip.steps % 20 == 0 {
+    for order in coxswain.orders(trip, gap) { @app.give(order) }
+  }
+
+  @app.advance()
+}
+
+// Exchanges eleven sacks, tosses the Tea when that's wanted, and stops as it lands.
+fn last_sack_landed(wants_tea: fn(Passage) -> Bool) -> Game {
+  var game = at_sea()
+  while not game.trip().is_over() {
+    trip = game.trip()
+    if trip.refusal() is none {
+      is_tea = trip.mail.next()?.label == "Tea"
+      if (if is_tea { wants_tea(trip) } else { mate.is_good_moment(trip) }) { game.app.give(:toss) }
+    }
+
+    game.hold_station(4.5)
+  }
+
+  game
+}
+
+// Says whether a sack that's tossed now would fall in the sea, clear of the launch.
+fn would_splash(take trip: Passage) -> Bool {
+  trip.give(:toss)
+  while trip.mail.airborne is not none { trip.advance() }
+  splash_spot(trip) is some(out) and (out - trip.decks().launch.at.out).abs() > 1.0
+}
+
+// How far from the ship's side the last sack fell in the sea, if it did.
+fn splash_spot(trip: Passage) -> F64? {
+  (:landed(sack, at), _) = try trip.news().last() else return none
+  if sack.place is :water { at.out } else { none }
+}
+
+test "a last sack that's soaked makes its splash" {
+  var game = last_sack_landed(trip => would_splash(trip))
+  out = splash_spot(game.trip()) else panic("it wasn't soaked")
+  expect message(game.press("")).starts_with("Splash! Tea in the sea.")
+
+  // The ship's side is six pixels in, and a pixel is 0.355 m wide.
+  _ = game.wait(8)
+  beside_ship = Area { left: 6, right: 42, top: 0, bottom: 22 }
+  spray = Astern.on(game.frame()).find_in(beside_ship, :white) else panic("there's no spray")
+  expect F64(spray.left) < 6.2 + out / 0.355 < F64(spray.right)
+
+  _ = game.wait(10)
+  expect Astern.on(game.frame()).find_in(beside_ship, :white) is none
+  expect game.wait(20).contains("EXCHANGED 11            SOAKED 1                MISSED 0")
+}
+
+test "a launch that's about to strike at the headland keeps its place, and takes no orders" {
+  var game = at_sea()
+  while game.trip().steps < 7645 { game.hold_station(2.0) }
+  _ = game.press(up.repeat(3))
+  while not game.trip().is_over() { game.app.advance() }
+  expect game.trip().is_level() and (game.trip().launch.drift + 1.0).abs() < 0.05
+
+  readings = gauges(game.press(""))
+  _ = game.press(" {up}")
+  for _ in 0..37 {
+    screen = game.wait(1)
+    expect screen.contains("GAP    0.2 m") and gauges(screen) == readings
+    expect message(screen) == "The headland! The ship stands out to sea."
+  }
+
+  expect game.wait(1).contains("EXCHANGED 0             SOAKED 0                MISSED 12")
 }
