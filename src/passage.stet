@@ -38,6 +38,16 @@ pub type Passage {
   fetching_until: Int = 0,
   bracing_until: Int = 0,
 }
+  // Once it's over, it stays so. No sack moves, the receipt is the same, and the launch keeps its
+  // place and its orders.
+  claim every method {
+    if (old self).is_over() {
+      @is_over()
+        and identical(@mail, old @mail)
+        and identical(@launch, old @launch)
+        and @receipt() == (old self).receipt()
+    }
+  }
 
 // The launch starts ahead of the ship and going slowly, so the bow wave is the first thing it
 // meets.
@@ -175,8 +185,8 @@ pub fn Passage.give(edit self, order: Order) {
 }
 
 pub fn Passage.advance(edit self) {
-  // The ship never waits.
-  claim @ship == old @ship and @steps == old @steps + if (old self).is_over() { 0 } else { 1 }
+  // The ship never waits, and nor does the sea, even when the passage is over.
+  claim @ship == old @ship and @steps == old @steps + 1
   claim mail.follows(old @mail.sacks, @mail.sacks)
 
   // The launch feels the wash of this ship.

@@ -97,6 +97,21 @@ test "a sack that's in the air at the headland lands before the receipt is writt
   expect trip.receipt() is some(paper) and paper.missed.size == 11
 }
 
+test "both decks ride the same swell through the end of a passage" (mail_ship: Ship, seed: u64) {
+  var trip = Passage.new(mail_ship, seed), steps = 0
+  while not trip.is_over() {
+    trip.advance()
+    steps += 1
+  }
+
+  for later in 1..=75 {
+    trip.advance()
+    seconds = F64(steps + later) * 0.02
+    expect trip.decks().launch.at.up == 0.6 + trip.swell.of_launch(seconds).height
+    expect trip.decks().hatch.at.up == 2.8 + trip.swell.of_hatch(seconds).height
+  }
+}
+
 test "any passage ends, with every sack on the receipt" (
   mail_ship: Ship,
   seed: u64,

@@ -1,6 +1,8 @@
+import extra/tui
 import ./astern { Astern }
 import ./coxswain
 import ./decks { Vessel }
+import ./passage { Order }
 import ./ship { Ship }
 
 type Columns = Int where 80 <= it <= 160
@@ -107,4 +109,49 @@ test "whatever becomes of a sack is on the screen for two seconds, whatever else
   }
 
   expect settled_at.size >= 2
+}
+
+// Holds station until the passage is over, and either tosses every sack as it comes, or none.
+fn played_out(mail_ship: Ship, seed: u64, tosses: Bool) -> Passage {
+  var trip = Passage.new(mail_ship, seed)
+  while not trip.is_over() {
+    if trip.steps % 20 == 0 { coxswain.steer(edit trip, 3.5) }
+    if tosses { trip.give(:toss) }
+    trip.advance()
+  }
+
+  trip
+}
+
+// The parts of a screen of 80 by 24 that show the sea, and those that are readings.
+type Parts { above: List<List<tui.Run>>, astern: Astern, heading: Text, gauges: List<List<Char>> }
+
+fn Parts.of(trip: Passage) -> Parts {
+  var screen = Frame.new((80, 24))
+  draw(edit screen, trip, false)
+  text = screen.text()
+  Parts {
+    above: screen.runs()[1..11],
+    astern: Astern.on(screen),
+    heading: text.lines()[0],
+    gauges: text.lines()[11..22].map(line => copy line.pad_end(80).char_list()[42..]),
+  }
+}
+
+test "however a passage ends, both pictures go on moving, and no reading changes" (
+  mail_ship: Ship,
+  seed: u64,
+  tosses: Bool,
+  orders: [Order; 5],
+) {
+  var trip = played_out(mail_ship, seed, tosses)
+  var before = Parts.of(trip)
+  for order in orders {
+    trip.give(order)
+    for _ in 0..15 { trip.advance() }
+    now = Parts.of(trip)
+    expect now.above != before.above and now.astern != before.astern
+    expect now.heading == before.heading and now.gauges == before.gauges
+    before = now
+  }
 }
