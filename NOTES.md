@@ -4,9 +4,6 @@
 1. **Should the mate allow for steering after his call?** He supposes that the orders stay as they
    are, so a player who keeps steering loses about one called sack in a thousand. He could call
    only when a toss would survive a notch either way, but he'd call less often.
-2. **Should the sea keep moving when a passage is over?** The last moment is held still for a second
-   and a half, so a last sack that's soaked gets its message but no splash. The swell and the
-   splash could play on until the receipt.
 
 ## Rules that must always hold
 1. **The water is fair.** The bow pushes me away and the stern sucks me in. How hard depends only on
@@ -26,9 +23,13 @@
     launch, and I time both.
 11. **A missed sack is one that's still on the vessel that brought it** when the passage ends. One
     that falls in the sea is soaked.
+12. **Once a passage is over, nothing changes where any sack is,** or what the receipt says.
 
 ## Other rules
 - The headland is 1,000 m from the meeting. A passage ends sooner if no sack is left to toss.
+- The receipt comes a second and a half after the end. Until then the decks ride the same swell, the
+  water and the land slide past, and any splash plays out. The launch keeps its place, orders do
+  nothing, and the gauges and the distance to the headland keep their last readings. P still pauses.
 - With no sack exchanged and one to four soaked, the remark is "Nothing got through, and some of it
   got wet." Five or more soaked always get the remark about the fish.
 - A sack that's in the air at the headland is allowed to land, and counts.
@@ -36,8 +37,9 @@
 - A sack that hits the plating and drops back into the launch is dry, and can be tossed again.
 - Any touch on the hull throws the launch off, and spills the last of the island's sacks that's still
   waiting. No more is spilled for five seconds, and the ship's sacks never are.
-- A landing or a strike is reported for two seconds, side by side if there's one of each. A strike
-  within five seconds of a reported one spills nothing, and isn't reported.
+- A landing or a strike is reported for two seconds, side by side if there's one of each, unless the
+  receipt comes first. A strike within five seconds of a reported one spills nothing, and isn't
+  reported.
 - The launch stays on the starboard side, between the line of the ship's side and the shoals 13 m
   out. Reaching the shoals, or that line ahead or astern of the hull, costs nothing.
 - The wash also shoves the launch ahead at the bow, and drags it aft at the stern.

@@ -4,7 +4,7 @@ import ./mail { Receipt }
 import ./passage { Order, Passage }
 import ./ship { Ship }
 
-// How long the last moment of a passage stays on the screen, so that the last sack is seen to land.
+// How long the sea stays on the screen after a passage, so that the last sack is seen to land.
 const lingering_steps = 75
 
 pub type Scene = harbor | at_sea(Passage) | finished(Receipt)
@@ -13,7 +13,6 @@ pub type App {
   pub readonly chosen: Ship = :petrel,
   pub readonly scene: Scene = :harbor,
   pub readonly is_paused: Bool = false,
-  steps_lingered: Size = 0,
   // Gives each passage a swell of its own.
   rng: random.Rng,
 }
@@ -28,7 +27,6 @@ pub fn App.choose(edit self, by: Int) {
 pub fn App.cast_off(edit self) {
   @scene = :at_sea(Passage.new(@chosen, @rng.next()))
   @is_paused = false
-  @steps_lingered = 0
 }
 
 pub fn App.return_to_harbor(edit self) { @scene = :harbor }
@@ -45,8 +43,7 @@ pub fn App.advance(edit self) {
   if edit @scene is :at_sea(trip) {
     trip.advance()
     receipt = trip.receipt() else return
-    @steps_lingered += 1
-    if @steps_lingered > lingering_steps { @scene = :finished(receipt) }
+    if trip.steps_since_end >= lingering_steps { @scene = :finished(receipt) }
   }
 }
 
@@ -55,9 +52,9 @@ test "the end of each passage stays in view for a moment before the receipt" {
   for _ in 0..2 {
     app.cast_off()
     while app.scene is :at_sea(trip) and not trip.is_over() { app.advance() }
-    for _ in 0..70 { app.advance() }
+    for _ in 0..74 { app.advance() }
     expect app.scene is :at_sea(_)
-    for _ in 0..10 { app.advance() }
+    app.advance()
     expect app.scene is :finished(_)
   }
 }

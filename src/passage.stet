@@ -31,6 +31,8 @@ pub type Passage {
   pub readonly ship: Ship,
   pub readonly launch: Launch,
   pub readonly steps: Size = 0,
+  // How many of those steps have come since the passage was over.
+  pub readonly steps_since_end: Size = 0,
   pub readonly mail: Mail = Mail.new(),
   last_strike: News? = none,
   last_landing: News? = none,
@@ -38,14 +40,15 @@ pub type Passage {
   fetching_until: Int = 0,
   bracing_until: Int = 0,
 }
-  // Once it's over, it stays so. No sack moves, the receipt is the same, and the launch keeps its
-  // place and its orders.
+  // Once it's over, it stays so. No sack moves, the receipt and the log are the same, and the
+  // launch keeps its place and its orders.
   claim every method {
     if (old self).is_over() {
       @is_over()
         and identical(@mail, old @mail)
         and identical(@launch, old @launch)
         and @receipt() == (old self).receipt()
+        and @distance_logged() == (old self).distance_logged()
     }
   }
 
@@ -65,6 +68,11 @@ pub fn Passage.news(self) -> List<(Event, F64)> {
 }
 
 pub fn Passage.distance_run(self) -> F64 { @ship.speed() * @seconds() }
+
+// The ship runs on when the passage is over, but this keeps its last reading.
+pub fn Passage.distance_logged(self) -> F64 {
+  @ship.speed() * motion.seconds(@steps - @steps_since_end)
+}
 
 fn Passage.is_past_headland(self) -> Bool { @distance_run() >= headland }
 
@@ -174,6 +182,7 @@ pub fn Passage.give(edit self, order: Order) {
       and identical(flying.body, flight.release(@mail.sacks[flying.index].from, (old self).decks()))
   }
 
+  if @is_over() { return }
   match order {
     :faster => @launch.order_engine(1)
     :slower => @launch.order_engine(-1)
@@ -187,6 +196,7 @@ pub fn Passage.give(edit self, order: Order) {
 pub fn Passage.advance(edit self) {
   // The ship never waits, and nor does the sea, even when the passage is over.
   claim @ship == old @ship and @steps == old @steps + 1
+  claim @steps_since_end == old @steps_since_end + if (old self).is_over() { 1 } else { 0 }
   claim mail.follows(old @mail.sacks, @mail.sacks)
 
   // The launch feels the wash of this ship.
@@ -218,9 +228,13 @@ pub fn Passage.advance(edit self) {
     }
   }
 
-  if @is_over() { return }
+  was_over = @is_over()
   before = @decks()
   @steps += 1
+  if was_over {
+    @steps_since_end += 1
+    return
+  }
 
   if @launch.advance(@ship.speed()) and @steps >= @bracing_until {
     @last_strike = News { event: :struck(@mail.spill()), step: @steps }

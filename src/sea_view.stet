@@ -31,10 +31,10 @@ fn draw_heading(edit frame: Frame, trip: Passage) {
   name = "RMS {trip.ship.title}, {trip.ship.knots.to_fixed(1)} knots"
   frame.put(1, 0, name.pad_end(32), Style { bold: true })
 
-  remaining = max(passage.headland - trip.distance_run(), 0.0)
+  remaining = max(passage.headland - trip.distance_logged(), 0.0)
   style = Style { color: if remaining < 200.0 { :red } else { :usual } }
   track = frame.columns - 50
-  done = (trip.distance_run() / passage.headland * F64(track)).to_int_clamped(0, track)
+  done = (trip.distance_logged() / passage.headland * F64(track)).to_int_clamped(0, track)
   frame.append("━".repeat(done), style)
   frame.append("·".repeat(track - done), Style { dim: true })
   frame.append(" headland {remaining.to_fixed(0).pad_start(4)} m", style)

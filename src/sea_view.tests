@@ -79,6 +79,21 @@ test "a sack that's spilled just before, as or just after another lands is repor
   expect message_on_screen(trip) == "Crunch! Tax returns overboard. Letters safe in the hatch!"
 }
 
+test "a strike just before the headland is reported for two seconds, and no longer" {
+  var trip = Passage.new(:petrel, 0)
+  while trip.steps < 7600 {
+    if trip.steps % 20 == 0 { coxswain.steer(edit trip, 2.0) }
+    trip.advance()
+  }
+
+  for _ in 0..6 { trip.give(:steer_in) }
+  while trip.news().is_empty() { trip.advance() }
+  for _ in 0..99 { trip.advance() }
+  expect trip.is_over() and message_on_screen(trip).starts_with("Crunch!")
+  trip.advance()
+  expect message_on_screen(trip) == "The headland! The ship stands out to sea."
+}
+
 type TossStep = Int where 0 <= it <= 200
 
 test "whatever becomes of a sack is on the screen for two seconds, whatever else happens" (
