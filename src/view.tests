@@ -229,6 +229,27 @@ test "the sea goes on at the headland, while the gauges keep their readings" {
   expect game.wait(22).contains("EXCHANGED 0             SOAKED 0                MISSED 12")
 }
 
+test "Esc after the headland shows the receipt at once, even in a pause" {
+  var game = at_headland()
+  _ = game.wait(10)
+  _ = game.press(each("", "p"))
+  expect game.press("\x1b").contains("EXCHANGED 0             SOAKED 0                MISSED 12")
+  expect game.press("\x1b").contains("> RMS Northern Star")
+}
+
+test "Esc a second before the headland gives up, and writes no receipt" {
+  var game = near_headland()
+  expect game.press("\x1b").contains("> RMS Northern Star")
+  expect game.wait(75).contains("> RMS Northern Star")
+}
+
+test "Q quits between the headland and the receipt" {
+  var game = at_headland()
+  _ = game.wait(10)
+  _ = game.press("q")
+  expect game.session.has_quit()
+}
+
 test "a pause after the headland holds the sea still, and the receipt back" {
   var game = at_headland()
   _ = game.wait(10)
