@@ -16,6 +16,18 @@ pub type App {
   // Gives each passage a swell of its own.
   rng: random.Rng,
 }
+  claim every method { keeps_the_receipt(old @scene, @scene) }
+
+// Says that the only way on from a passage that's over is to its own receipt.
+spec fn keeps_the_receipt(before: Scene, after: Scene) -> Bool {
+  :at_sea(trip) = before else return true
+  paper = trip.receipt() else return true
+  match after {
+    :harbor => false
+    :at_sea(later) => later.receipt() == some(paper)
+    :finished(shown) => shown == paper
+  }
+}
 
 pub fn App.new(seed: u64) -> App { App { rng: random.new(seed) } }
 
