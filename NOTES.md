@@ -24,12 +24,15 @@
 11. **A missed sack is one that's still on the vessel that brought it** when the passage ends. One
     that falls in the sea is soaked.
 12. **Once a passage is over, nothing changes where any sack is,** or what the receipt says.
+13. **Unless I quit, a passage that I finish always shows me its receipt.**
 
 ## Other rules
 - The headland is 1,000 m from the meeting. A passage ends sooner if no sack is left to toss.
 - The receipt comes a second and a half after the end. Until then the decks ride the same swell, the
   water and the land slide past, and any splash plays out. The launch keeps its place, orders do
   nothing, and the gauges and the distance to the headland keep their last readings. P still pauses.
+- Esc after the end shows the receipt at once, even in a pause. Before the end it gives up, and a
+  passage hasn't ended while a sack is in the air.
 - With no sack exchanged and one to four soaked, the remark is "Nothing got through, and some of it
   got wet." Five or more soaked always get the remark about the fish.
 - A sack that's in the air at the headland is allowed to land, and counts.

@@ -19,7 +19,8 @@ It needs a terminal of at least 80 by 24, and looks best with 256 colors.
 | ↑ ↓ or W S | Rudder a notch toward the ship or away from it |
 | C | Center the rudder |
 | Space | Toss the next sack. Yours go up and theirs come down, by turns |
-| P, Esc, Q | Pause, give up the passage, quit |
+| P, Q | Pause, quit |
+| Esc | Give up the passage, or once it's over, go straight to the receipt |
 
 The top picture is the view from above, with arrows where the water pushes and pulls. The lower one
 is the view from astern, where dots show how a sack would fly if it left now. On the gauges, ◆ is

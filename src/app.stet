@@ -37,11 +37,20 @@ pub fn App.choose(edit self, by: Int) {
 }
 
 pub fn App.cast_off(edit self) {
+  require @scene is not :at_sea(_)
+
   @scene = :at_sea(Passage.new(@chosen, @rng.next()))
   @is_paused = false
 }
 
-pub fn App.return_to_harbor(edit self) { @scene = :harbor }
+// Goes from a passage that's over to its receipt, and from anywhere else to the harbor.
+pub fn App.leave_scene(edit self) {
+  claim (@scene is :finished(_)) == (old @scene is :at_sea(trip) and trip.is_over())
+  claim @scene is not :at_sea(_)
+
+  receipt = if @scene is :at_sea(trip) { trip.receipt() } else { none }
+  @scene = if receipt is some(paper) { :finished(paper) } else { :harbor }
+}
 
 pub fn App.toggle_pause(edit self) { @is_paused = not @is_paused }
 

@@ -45,3 +45,16 @@ test "a passage runs on the clock, from the harbor to the receipt" {
   expect main() == 0
   expect Stdout.out.contains("ENGINE") and Stdout.out.contains("MISSED 12")
 }
+
+test "the receipt reaches the terminal, however near its own moment Esc is pressed" {
+  run_as_written()
+  var app = App.new(1)
+  app.cast_off()
+  while app.scene is :at_sea(trip) and trip.steps_since_end < 65 { app.advance() }
+
+  // The receipt is due in 200 ms.
+  Stdin.after(Duration.from_ms(10 * each(0..=30)), "\x1b")
+  Stdin.after(1s, "q")
+  _ = run_on_screen(edit app)
+  expect Stdout.out.contains("MISSED 12")
+}

@@ -40,7 +40,7 @@ fn handle_input(edit app: App) {
     :harbor => handle_harbor(edit app)
     :at_sea(_) => handle_sea(edit app)
     // Space isn't used here, since a toss that came a moment too late would dismiss the receipt.
-    :finished(_) => if ui.is_pressed(:enter) or ui.is_pressed(:escape) { app.return_to_harbor() }
+    :finished(_) => if ui.is_pressed(:enter) or ui.is_pressed(:escape) { app.leave_scene() }
   }
 }
 
@@ -59,7 +59,7 @@ fn handle_sea(edit app: App) {
   if is_letter_pressed('c') { app.give(:center_rudder) }
   if ui.is_pressed(:char(' ')) { app.give(:toss) }
   if is_letter_pressed('p') { app.toggle_pause() }
-  if ui.is_pressed(:escape) { app.return_to_harbor() }
+  if ui.is_pressed(:escape) { app.leave_scene() }
 
   period = Duration.from_float_seconds(motion.seconds(steps_a_frame)) else panic("it's a constant")
   if ui.every("frame", period) {
