@@ -304,7 +304,7 @@ fn splash_spot(trip: Passage) -> F64? {
 test "a last sack that's soaked makes its splash" {
   var game = last_sack_landed(trip => would_splash(trip))
   out = splash_spot(game.trip()) else panic("it wasn't soaked")
-  expect message(game.press("")).starts_with("Splash! Tea in the sea.")
+  expect message(game.press("")) == "Splash! Tea in the sea. That's all the mail."
 
   // The ship's side is six pixels in, and a pixel is 0.355 m wide.
   _ = game.wait(8)
@@ -315,6 +315,16 @@ test "a last sack that's soaked makes its splash" {
   _ = game.wait(10)
   expect Astern.on(game.frame()).find_in(beside_ship, :white) is none
   expect game.wait(20).contains("EXCHANGED 11            SOAKED 1                MISSED 0")
+}
+
+test "when all twelve are exchanged, the line says that's all the mail until the receipt" {
+  var game = last_sack_landed(trip => mate.is_good_moment(trip))
+  for _ in 0..38 {
+    expect message(game.press("")) == "Tea safe in the launch! That's all the mail."
+    _ = game.wait(1)
+  }
+
+  expect game.press("").contains("EXCHANGED 12            SOAKED 0                MISSED 0")
 }
 
 test "a launch that's about to strike at the headland keeps its place, and takes no orders" {
