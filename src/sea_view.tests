@@ -170,3 +170,35 @@ test "however a passage ends, both pictures go on moving, and no reading changes
     before = now
   }
 }
+
+// The steps between the last toss and the headland. It may be too late to land, or to toss at all.
+type Lead = Int where -10 <= it <= 200
+
+test "the line says that's all the mail exactly when every sack has come down" (
+  seed: u64,
+  lead: Lead,
+  ram_lead: Lead,
+) {
+  // It keeps the Tea back until the Petrel is near the headland, and then steers for the hull.
+  var trip = Passage.new(:petrel, seed)
+  while trip.steps_since_end < 75 {
+    to_go = 7777 - trip.steps
+    if to_go < ram_lead {
+      trip.give(:steer_in)
+    } else if trip.steps % 20 == 0 {
+      coxswain.steer(edit trip, 2.0)
+    }
+
+    if trip.mail.next()?.label != "Tea" or to_go <= lead { trip.give(:toss) }
+    trip.advance()
+    if to_go > 200 or trip.steps % 10 != 0 { continue }
+
+    message = message_on_screen(trip)
+    if trip.mail.sacks.all(sack => sack.is_exchanged() or sack.place is :water) {
+      expect message.ends_with("Tea safe in the launch! That's all the mail.")
+        or message.ends_with("Splash! Tea in the sea. That's all the mail.")
+    } else {
+      expect not message.contains("all the mail")
+    }
+  }
+}
