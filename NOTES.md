@@ -43,6 +43,7 @@
 - A landing or a strike is reported for two seconds, side by side if there's one of each, unless the
   receipt comes first. A strike within five seconds of a reported one spills nothing, and isn't
   reported.
+- When the last sack has come down, " That's all the mail." follows its message, on the same line.
 - The launch stays on the starboard side, between the line of the ship's side and the shoals 13 m
   out. Reaching the shoals, or that line ahead or astern of the hull, costs nothing.
 - The wash also shoves the launch ahead at the bow, and drags it aft at the stern.

@@ -12,7 +12,9 @@ pub fn paused() -> Run { loud("Paused. Press P to go on.", :usual) }
 pub fn describe(trip: Passage) -> List<Run> {
   events = trip.news().filter(((_, age)) => age < news_seconds).map(((event, _)) => event)
   if events.is_empty() { return [prompt(trip)] }
-  events.map(event => describe_event(event, shares_line: events.size > 1))
+  var line = events.map(event => describe_event(event, shares_line: events.size > 1))
+  if trip.is_over() and trip.mail.next() is none { line.push(Run { text: " {advice(:no_sacks)}" }) }
+  line
 }
 
 fn prompt(trip: Passage) -> Run {

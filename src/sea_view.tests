@@ -202,3 +202,21 @@ test "the line says that's all the mail exactly when every sack has come down" (
     }
   }
 }
+
+test "the longest last line fits the narrowest window" {
+  var trip = on_station(:petrel, 0)
+  while trip.mail.next()?.label != "Tax returns" or trip.refusal() is not none {
+    if trip.steps % 20 == 0 { coxswain.steer(edit trip, 2.0) }
+    if trip.mail.next()?.label != "Tax returns" { trip.give(:toss) }
+    trip.advance()
+  }
+
+  for _ in 0..6 { trip.give(:steer_in) }
+  while not trip.is_over() {
+    if trip.mail.next()?.label == "Tea" { trip.give(:toss) }
+    trip.advance()
+  }
+
+  expect message_on_screen(trip)
+    == "Crunch! Tax returns overboard. Tea safe in the launch! That's all the mail."
+}
