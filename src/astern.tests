@@ -3,6 +3,7 @@ import extra/tui { Color, Frame }
 import ./gauges_view
 import ./passage { Passage }
 import ./picture { Ink }
+import ./pixels
 
 // A rectangle of pixels. `right` and `bottom` are just outside it.
 pub data Area { left: Int, right: Int, top: Int, bottom: Int }
@@ -13,22 +14,8 @@ pub type Astern { pixels: List<List<Color>> }
 // The view is beside the gauges, and reaches down to the message.
 pub fn Astern.on(screen: Frame) -> Astern {
   top = screen.text().lines().find_where(line => line.contains("ENGINE")) else panic("no gauges")
-  var pixels = List<List<Color>>()
-  for runs in screen.runs()[top..screen.rows - 2] {
-    var upper = List<Color>(), lower = List<Color>()
-    for run in runs {
-      for glyph in run.text.chars {
-        upper.push(if glyph is '█' | '▀' { run.style.color } else { run.style.background })
-        lower.push(if glyph is '█' | '▄' { run.style.color } else { run.style.background })
-      }
-    }
-
-    for row in [upper, lower] {
-      pixels.push(copy row[..screen.columns - gauges_view.columns])
-    }
-  }
-
-  Astern { pixels }
+  lines = screen.runs()[top..screen.rows - 2]
+  Astern { pixels: pixels.colors(lines, screen.columns - gauges_view.columns) }
 }
 
 fn Astern.whole(self) -> Area {

@@ -1,4 +1,5 @@
 // A Session runs the view with no terminal.
+import ./above { Above }
 import ./astern { Area, Astern }
 import ./coxswain
 import ./mate
@@ -343,4 +344,18 @@ test "a launch that's about to strike at the headland keeps its place, and takes
   }
 
   expect game.wait(1).contains("EXCHANGED 0             SOAKED 0                MISSED 12")
+}
+
+test "a launch that keeps hitting the hull is always seen, and never over the ship" {
+  set_time_limit(120s)
+  var game = Game { session: ui.Session.new(each((80, 24), (130, 40), (80, 50))) }
+  _ = game.press("\r{up.repeat(6)}")
+  while game.trip().seconds() < 45.0 {
+    game.session.advance(40ms)
+    expect Above.on(game.frame()).fault(game.trip()) is none
+  }
+
+  expect game.trip().mail.sacks.count(sack => sack.place is :water) == 5
+  while game.app.scene is :at_sea(_) { game.app.advance() }
+  expect game.press("").contains("EXCHANGED 0             SOAKED 5                MISSED 7")
 }

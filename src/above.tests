@@ -1,0 +1,45 @@
+// Reads the view from above back from the screen, by its colors, as a player sees it.
+import extra/tui { Color, Frame }
+import ./passage { Passage }
+import ./picture { Ink }
+import ./pixels
+
+// The colors of the pixels, in rows from the top. The picture is 112 m wide and 27 m high.
+pub type Above { pixels: List<List<Color>> }
+
+// The view is between the heading and the gauges.
+pub fn Above.on(screen: Frame) -> Above {
+  end = screen.text().lines().find_where(line => line.contains("ENGINE")) else panic("no gauges")
+  Above { pixels: pixels.colors(screen.runs()[1..end], screen.columns) }
+}
+
+fn Above.has(self, x: Int, y: Int, ink: Ink) -> Bool { @pixels[y][x] == :numbered(ink.code) }
+
+fn Above.out(self, y: Int) -> F64 { 27.0 * (F64(y) + 0.5) / F64(@pixels.size) - 9.0 }
+
+// The picture follows a launch that's more than 46 m from midships.
+fn Above.along(self, x: Int, trip: Passage) -> F64 {
+  center = 0.0.clamp(trip.launch.along - 46.0, trip.launch.along + 46.0)
+  center + 112.0 * (F64(x) + 0.5) / F64(@pixels[0].size) - 56.0
+}
+
+// Says what's wrong with how the launch and the ship are drawn.
+pub fn Above.fault(self, trip: Passage) -> Str? {
+  if not @pixels.any(row => row.has(:numbered(Ink.launch.code))) { return "no launch" }
+
+  // The ship is 8 m wide, and its sides are straight from 41 m aft to 32 m forward.
+  for y in 0..@pixels.size {
+    out = @out(y)
+    if out >= 0.0 { break }
+    for x in 0..@pixels[y].size {
+      if @has(x, y, :launch) { return "the launch is inside the line of the ship's side" }
+      if not (out > -8.0 and -41.0 < @along(x, trip) < 32.0) { continue }
+      if @has(x, y, :foam) { return "the wake is over the ship" }
+      if out > -1.2 and not @has(x, y, :plating) and not @has(x, y, :lamp) {
+        return "the ship's side is broken"
+      }
+    }
+  }
+
+  none
+}
