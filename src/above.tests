@@ -41,5 +41,22 @@ pub fn Above.fault(self, trip: Passage) -> Str? {
     }
   }
 
+  // It's drawn 2.7 m wide, so none of it is lost under the ship.
+  for x in 0..@pixels[0].size {
+    width = @pixels.count(row => row[x] == :numbered(Ink.launch.code))
+    if 0 < width < @pixels.size / 10 { return "the launch is cut off" }
+  }
+
   none
+}
+
+// Says whether there's no water between some of the launch and the ship.
+pub fn Above.is_touching(self) -> Bool {
+  for y in 1..@pixels.size {
+    for x in 0..@pixels[y].size {
+      if @has(x, y, :launch) and (@has(x, y - 1, :plating) or @has(x, y - 1, :lamp)) { return true }
+    }
+  }
+
+  false
 }

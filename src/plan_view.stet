@@ -37,6 +37,12 @@ fn draw_current(edit frame: Frame, window: Window, trip: Passage, along: F64, ou
 }
 
 fn ink_at(trip: Passage, along: F64, out: F64) -> Ink {
+  // The ship and its hatch are drawn whole, with nothing over them and none of the launch or its
+  // wake hidden under them.
+  claim if ship_ink(trip.ship, along, out) is some(ink) {
+    result == ink and launch_ink(trip.launch, along, out) is none
+  }
+
   // The land and the water slide past, since the view moves with the ship. The headland comes level
   // with the hatch as the passage ends.
   course = along + trip.distance_run() - trip.ship.hatch

@@ -1,4 +1,5 @@
 import extra/tui
+import ./above { Above }
 import ./astern { Astern }
 import ./coxswain
 import ./decks { Vessel }
@@ -219,4 +220,53 @@ test "the longest last line fits the narrowest window" {
 
   expect message_on_screen(trip)
     == "Crunch! Tax returns overboard. Tea safe in the launch! That's all the mail."
+}
+
+type Notches = Int where -6 <= it <= 6
+
+// Steers for the hull from far out, and looks at the screen just before, at and after each strike.
+fn watch_strikes(size: (Int, Int), mail_ship: Ship, engine: Int) {
+  var trip = Passage.new(mail_ship, 0), strikes = 0, struck_at = -99
+  while trip.steps < 2000 {
+    if trip.steps % 20 == 0 { coxswain.steer(edit trip, 8.0) }
+    trip.advance()
+  }
+
+  for _ in 0..engine.abs() {
+    trip.give(if engine > 0 { :faster } else { :slower })
+  }
+
+  for _ in 0..12 { trip.give(:steer_in) }
+  while trip.steps < 2400 {
+    trip.advance()
+    boat = trip.launch
+    has_struck = boat.gap == 0.0 and boat.drift > 0.0
+    if has_struck { struck_at = trip.steps }
+    is_about_to_strike = boat.gap + 0.06 * boat.drift < 0.0
+    if not (is_about_to_strike or trip.steps - struck_at is 0 | 10 | 25) { continue }
+
+    var screen = Frame.new(size)
+    draw(edit screen, trip, false)
+    seen = Above.on(screen)
+    expect seen.fault(trip) is none
+    if has_struck {
+      strikes += 1
+      if -36.0 < boat.along < 32.0 { expect seen.is_touching() }
+    }
+  }
+
+  expect strikes > 0
+}
+
+test "in a window of any shape, a launch that strikes is seen whole, and beside the hull" (
+  columns: Columns,
+  rows: Rows,
+  mail_ship: Ship,
+  engine: Notches,
+) {
+  watch_strikes((columns, rows), mail_ship, engine)
+}
+
+test "a launch that strikes is seen beside the hull in very tall, very wide and very large windows" {
+  watch_strikes(each((80, 400), (600, 24), (480, 135)), :northern_star, 0)
 }
