@@ -10,6 +10,7 @@
    where I am beside the hull and how fast the ship goes: harder when I'm nearer, and when it's faster.
 2. **My launch answers slowly.** The rudder and the engine creep toward my orders, and never jump.
 3. **I never pass through the ship,** and full rudder at the ship's speed always gets me clear of it.
+   I'm never shown inside it either, whatever the size of my window.
 4. **A toss lands by the real motion of both decks.** There's no luck in it. The sack carries the
    motion of the deck that it leaves, and has to meet the other deck where that is when it arrives.
 5. **Every sack ends on one vessel or in the water,** and the receipt counts each of them once.
@@ -52,6 +53,8 @@
   launch's side is soaked, however near the deck it is.
 - The mate calls only when a toss at any moment in the next 0.4 seconds would cross. He supposes that
   the orders stay as they are, so steering after the call can spoil a toss.
+- From above, the launch and its wake slant as it sheers. Whatever that would take across the line of
+  the ship's side is drawn along that line, so a launch against the hull is seen whole, touching it.
 - The view from astern is scaled by the window alone, so it doesn't zoom or slide as the launch
   moves. A wide window adds sea to starboard, and a tall one adds equally above and below.
 - A passage waits while the terminal is too small. Giving up writes no receipt, and nothing is saved.

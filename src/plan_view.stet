@@ -53,13 +53,18 @@ fn ink_at(trip: Passage, along: F64, out: F64) -> Ink {
 }
 
 fn launch_ink(boat: Launch, along: F64, out: F64) -> Ink? {
+  claim if result is not none { out >= 0.0 and not along.is_nan() }
+
+  // The launch and its wake slant as it sheers. Whatever that would take across the line of the
+  // ship's side lies along that line.
   forward = along - boat.along
-  across = out - boat.gap - 1.35 - forward * boat.drift / 12.0
-  if forward.abs() <= launch.half_length and across.abs() <= 1.35 {
+  near_side = max(boat.gap + forward * boat.drift / 12.0, 0.0)
+  across = out - near_side
+  if forward.abs() <= launch.half_length and 0.0 <= across <= 2.7 {
     return if forward > 1.2 { :white } else { :launch }
   }
 
-  is_in_wake = -launch.half_length - boat.speed < forward < 0.0 and across.abs() < 0.7
+  is_in_wake = -launch.half_length - boat.speed < forward < 0.0 and 0.65 < across < 2.05
   if is_in_wake { :foam } else { none }
 }
 
@@ -77,6 +82,8 @@ fn ship_ink(mail_ship: Ship, along: F64, out: F64) -> Ink? {
 }
 
 fn half_breadth(along: F64) -> F64 {
+  claim along.is_nan() or result <= beam / 2.0
+
   bow_taper = max(along - ship.shoulder + 3.0, 0.0) / (ship.bow - ship.shoulder + 3.0)
   stern_taper = max(ship.stern + 4.0 - along, 0.0) / 4.0
   beam / 2.0 * (1.0 - bow_taper.powi(2) - stern_taper.powi(4))

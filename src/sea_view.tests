@@ -249,6 +249,8 @@ fn watch_strikes(size: (Int, Int), mail_ship: Ship, engine: Int) {
     draw(edit screen, trip, false)
     seen = Above.on(screen)
     expect seen.fault(trip) is none
+    astern = Astern.on(screen)
+    expect astern.find(:launch) is some(hull) and hull.left >= (astern.find(:plating)?.right else 0)
     if has_struck {
       strikes += 1
       if -36.0 < boat.along < 32.0 { expect seen.is_touching() }
