@@ -1,9 +1,7 @@
 # Notes
 
 ## Open questions
-1. **Should the mate allow for steering after his call?** He supposes that the orders stay as they
-   are, so a player who keeps steering loses about one called sack in a thousand. He could call
-   only when a toss would survive a notch either way, but he'd call less often.
+None.
 
 ## Rules that must always hold
 1. **The water is fair.** The bow pushes me away and the stern sucks me in. How hard depends only on

@@ -9,7 +9,8 @@ comes, and the headland arrives after 108 to 156 seconds, depending on the ship.
     stet build
     tmp/main
 
-It needs a terminal of at least 80 by 24, and looks best with 256 colors.
+It needs a terminal of at least 80 by 24, and looks best with 256 colors. A window much larger than
+480 by 135 may run slower than real time.
 
 ## Playing
 
@@ -37,9 +38,9 @@ your order, and the bar is how far the engine or the rudder has got.
 - **The wash** is a function of position and the ship's speed alone. From 10 m forward of midships to
   the bow it pushes away, and from 10 m aft to the stern it pulls in. There it's stronger if you're
   10 cm nearer, or the ship is 0.1 m/s faster. Far ahead or astern, there's none.
-- **The launch** is moved at each step by the wash at its own position beside this ship, by its engine
-  and rudder and by the water's drag. Only the hull, the ship's track and the shoals stop it. It's
-  never inside the hull.
+- **The launch** is moved at each step until the passage is over, by the wash at its own position
+  beside this ship, by its engine and rudder and by the water's drag. Only the hull, the ship's track
+  and the shoals stop it. It's never inside the hull.
 - **The engine and the rudder** don't move when an order is given. In each step, which is a fiftieth
   of a second, they move toward it, by at most a sixteenth of a notch.
 - **Full rudder** at the ship's speed pushes harder than the suction, anywhere beside any ship. That
@@ -63,9 +64,16 @@ your order, and the bar is how far the engine or the rudder has got.
   heading for where it is, and is never written with a sack in the air.
 - **The receipt's remark** is true of the numbers exchanged, soaked and missed, for every result.
   That it's chosen from the lists on the page is only tested, though for every result too.
-- **The ship** goes on at every step until the passage is over. It's over exactly when no sack is in
-  the air, and either the headland has come or no sack is waiting. No order moves a sack after the
-  headland.
+- **The ship** goes on at every step, and so does the swell's clock. A passage is over exactly when no
+  sack is in the air, and either the headland has come or no sack is waiting. No order moves a sack
+  after the headland.
+- **A passage that's over** stays so. No order and no step then changes a sack, the receipt, the
+  launch's place, speed or orders, or the distance logged toward the headland. Short of quitting,
+  the only way on from there is to its own receipt. That the receipt does come, after a second and a
+  half or at Esc, is only tested.
+- **The view from above** has no point that belongs both to the ship and to the launch or its wake,
+  so neither is drawn over the other at any size. That the launch is then on the screen, whole, tilted
+  as it sheers and touching the hull when it strikes, is only tested.
 - **The view from astern,** at any size, takes in the water from the hatch to the launch's far side
   whenever a toss is allowed, and isn't stretched. On any swell, its height takes in the whole hatch,
   the launch from its waterline to the deckhand's head, and the ready sack. That they're then drawn
@@ -76,6 +84,7 @@ your order, and the bar is how far the engine or the rudder has got.
 The prover can't follow a sine, so it's only tested that the decks rise and fall, and at the rates
 that a sack takes from them. Tests also cover that a passage ends, the two seconds between sacks, which
 way each order moves the engine or the rudder, and the screens, the messages and the keys.
+That includes the pictures moving on after the end, while the gauges stand still.
 
 That the game can be won is tested by a scripted coxswain, who has only the player's orders. It
 exchanges every sack with every ship on generated swells, by tossing up to 0.4 seconds after the mate
