@@ -154,22 +154,39 @@ fn Parts.of(trip: Passage) -> Parts {
   }
 }
 
+// Gives an order and looks at the screen every 0.3 seconds, from the end until the receipt.
+fn watch_ending(take trip: Passage, orders: [Order; 5]) {
+  var before = Parts.of(trip), still_looks = 0
+  for order in orders {
+    was_at = trip.decks().sea()
+    trip.give(order)
+    for _ in 0..15 { trip.advance() }
+    now = Parts.of(trip)
+    expect now.above != before.above
+    expect now.heading == before.heading and now.gauges == before.gauges
+    if now.astern == before.astern {
+      // The launch is turning in a trough, and has moved by less than a pixel.
+      expect was_at < 0.0 and (trip.decks().sea() - was_at).abs() < 0.355
+      still_looks += 1
+    }
+
+    before = now
+  }
+
+  expect still_looks < orders.size
+}
+
 test "however a passage ends, both pictures go on moving, and no reading changes" (
   mail_ship: Ship,
   seed: u64,
   tosses: Bool,
   orders: [Order; 5],
 ) {
-  var trip = played_out(mail_ship, seed, tosses)
-  var before = Parts.of(trip)
-  for order in orders {
-    trip.give(order)
-    for _ in 0..15 { trip.advance() }
-    now = Parts.of(trip)
-    expect now.above != before.above and now.astern != before.astern
-    expect now.heading == before.heading and now.gauges == before.gauges
-    before = now
-  }
+  watch_ending(played_out(mail_ship, seed, tosses), orders)
+}
+
+test "the sea goes on after an ending where two looks fall on either side of a trough" {
+  watch_ending(played_out(:corinna, 160, false), [:faster; 5])
 }
 
 // The steps between the last toss and the headland. It may be too late to land, or to toss at all.
