@@ -1,7 +1,11 @@
 # Notes
 
 ## Open questions
-None.
+- **Should a strike spill a sack after Esc or Q in a season?** At the headland it can, while the last
+  sack is in the air. But the ticket says that the waiting sacks are missed, and the player can no
+  longer steer, so for now it spills nothing.
+- **Should starting a fresh season be saved at once?** The ticket only names the end of a sailing. For
+  now it's saved too, so that the next start shows the page that was left.
 
 ## Rules that must always hold
 1. **The water is fair.** The bow pushes me away and the stern sucks me in. How hard depends only on
@@ -13,7 +17,8 @@ None.
    motion of the deck that it leaves, and has to meet the other deck where that is when it arrives.
 5. **Every sack ends on one vessel or in the water,** and the receipt counts each of them once.
 6. **The ship never waits,** and nothing is thrown after the headland.
-7. **It can be won.** With good steering and timing, every sack can be exchanged with every ship.
+7. **It can be won.** With good steering and timing, every sack can be exchanged with every ship, and
+   all 84 of a season delivered. A backlog may be more than anyone can clear.
 8. **The receipt's remark never contradicts its lists.**
 9. **Whenever I can toss, I can see both decks,** whatever the shape of my window. The view from
    astern has the whole width of the launch, the deckhand, the ready sack and the whole height of
@@ -24,16 +29,28 @@ None.
     that falls in the sea is soaked.
 12. **Once a passage is over, nothing changes where any sack is,** or what the receipt says.
 13. **Unless I quit, a passage that I finish always shows me its receipt.**
+14. **Every sack that a season has brought so far is counted exactly once:** delivered, soaked,
+    returned or waiting.
+15. **However the game stops, the logbook opens, and holds only whole sailings.**
+16. **There are no second tries in a season.** Esc and Q count the sailing, and only killing the game
+    before it's over leaves it still to be sailed.
+17. **Single passages never change the logbook,** and a file that isn't a logbook is left alone.
 
 ## Other rules
 - The headland is 1,000 m from the meeting. A passage ends sooner if no sack is left to toss.
 - The receipt comes a second and a half after the end. Until then the decks ride the same swell, the
   water and the land slide past, and any splash plays out. The launch keeps its place, orders do
   nothing, and the gauges and the distance to the headland keep their last readings. P still pauses.
-- Esc after the end shows the receipt at once, even in a pause. Before the end it gives up, and a
-  passage hasn't ended while a sack is in the air.
+- Esc after the end shows the receipt at once, even in a pause. Before the end it gives up a single
+  passage, and a passage hasn't ended while a sack is in the air.
+- Esc or Q before the end of a season's sailing plays out any sack in the air at once, with the orders
+  as they stand. The line of keys says "Esc end sailing" until the end, and then "Esc receipt".
 - With no sack exchanged and one to four soaked, the remark is "Nothing got through, and some of it
   got wet." Five or more soaked always get the remark about the fish.
+- "Every sack across" needs the whole load, and "Smartly done" at least three quarters of it. "The
+  mail will keep until next month." is left off if the sailing returns any sack.
+- The receipt's lists stand side by side. If one has more than twelve sacks, they go one below
+  another, three sacks to a line. Only the receipt marks a late sack with its month.
 - A sack that's in the air at the headland is allowed to land, and counts.
 - The crew take two seconds after a landing to bring up the next sack. Space does nothing until then.
 - A sack that hits the plating and drops back into the launch is dry, and can be tossed again.
@@ -55,4 +72,16 @@ None.
   the ship's side is drawn along that line, so a launch against the hull is seen whole, touching it.
 - The view from astern is scaled by the window alone, so it doesn't zoom or slide as the launch
   moves. A wide window adds sea to starboard, and a tall one adds equally above and below.
-- A passage waits while the terminal is too small. Giving up writes no receipt, and nothing is saved.
+- A passage waits while the terminal is too small. Giving up a single passage writes no receipt.
+- The harbor's list goes around, so ↑ from the Petrel is "The season".
+- A ship's second call adds Wool (up), Lamp oil (down), Lace (up) and Almanacs (down) to the twelve.
+- Late sacks go first, in their old order and their own directions, so two in a row may go one way.
+- A row of the season's page keeps the number that its sailing left waiting, whatever became of them.
+  Sacks that are returned because the season has ended count in the row of its last sailing.
+- A season that was lost counts toward the best, and a best of 0 isn't the same as none.
+- The logbook is read once, at the start. It's saved in the step that ends a sailing, before the
+  receipt, and when Enter starts a fresh season. With two games open, the last to save wins.
+- After a failed save, the page says "The logbook couldn't be saved." until one succeeds. The game
+  never makes the logbook's folder. If that's missing, or there's no home folder and no `--logbook`,
+  it starts fresh and its saves fail.
+- An empty file isn't a logbook, and nor is one whose numbers don't add up.
