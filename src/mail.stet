@@ -1,12 +1,14 @@
 // Where every sack is, and the receipt that accounts for them.
 import ./decks { Decks, Vessel }
 import ./flight
+import ./month { Month }
 import ./motion { Body, Vector }
 
 pub type Place = aboard(Vessel) | air | water
 
-// `from` is the vessel that brought the sack.
-pub data Sack { label: Text, from: Vessel, place: Place }
+// `from` is the vessel that brought the sack. One that's left from an earlier sailing has that
+// sailing's month in `late_from`.
+pub data Sack { label: Text, from: Vessel, place: Place, late_from: Month? = none }
 
 pub fn Sack.is_waiting(self) -> Bool { @place == :aboard(@from) }
 
@@ -16,33 +18,50 @@ pub fn Sack.is_exchanged(self) -> Bool { @place is :aboard(vessel) and vessel !=
 const labels: List<Text> = [
   "Letters", "Newspapers", "Parcels", "Medicines", "Knitted socks", "Pension money",
   "Postcards", "Seed catalogs", "Smoked herring", "School books", "Tax returns", "Tea",
+  "Wool", "Lamp oil", "Lace", "Almanacs",
 ]
 
+// How many sacks a single passage has.
 pub const sack_count = 12
+
+// The sack that has this position in a ship's new mail.
+pub fn new_sack(position: Size) -> Sack {
+  require position < labels.size
+
+  from: Vessel = if position % 2 == 0 { :launch } else { :ship }
+  Sack { label: labels[position], from, place: :aboard(from) }
+}
+
+pub fn new_sacks(count: Size) -> List<Sack> {
+  List.filled_by(count, position => new_sack(position))
+}
 
 pub data Airborne { index: Size, body: Body }
 
 pub type Mail { pub readonly sacks: List<Sack>, pub readonly airborne: Airborne? = none }
   // No sack appears or vanishes.
-  claim @sacks.size == sack_count
+  claim every method { @sacks.size == old @sacks.size }
   // The only sack that's neither on a vessel nor in the water is the one that's being flown.
   claim if @airborne is some(flying) { flying.index < @sacks.size }
   claim every i in 0..@sacks.size {
     (@sacks[i].place is :air) == (@airborne is some(flying) and flying.index == i)
   }
 
+// The mail of a single passage.
 pub fn Mail.new() -> Mail {
+  claim result.sacks.size == 12
   claim every sack in result.sacks { sack.is_waiting() }
 
   // The island's sacks and the ship's come by turns.
   claim every i, sack in result.sacks { (sack.from is :launch) == (i % 2 == 0) }
 
-  Mail {
-    sacks: List.filled_by(sack_count, index => {
-      from: Vessel = if index % 2 == 0 { :launch } else { :ship }
-      Sack { label: labels[index], from, place: :aboard(from) }
-    }),
-  }
+  Mail.of(new_sacks(sack_count))
+}
+
+pub fn Mail.of(take sacks: List<Sack>) -> Mail {
+  require sacks.all(sack => sack.is_waiting())
+
+  Mail { sacks }
 }
 
 // Says that these are the same sacks, and that none that was exchanged or soaked has moved since.
@@ -50,6 +69,7 @@ pub spec fn follows(before: [Sack], after: [Sack]) -> Bool {
   after.size == before.size and every i in 0..before.size {
     after[i].label == before[i].label
       and after[i].from == before[i].from
+      and after[i].late_from == before[i].late_from
       and (after[i].place == before[i].place or before[i].place is :air or before[i].is_waiting())
   }
 }
@@ -70,7 +90,7 @@ pub fn Mail.toss(edit self, now: Decks) {
     every i in 0..flying.index { not (old @sacks)[i].is_waiting() }
   }
 
-  claim every i in 0..sack_count { @sacks[i] == (old @sacks)[i] or @sacks[i].place is :air }
+  claim every i in 0..@sacks.size { @sacks[i] == (old @sacks)[i] or @sacks[i].place is :air }
 
   index = @sacks.find_where(sack => sack.is_waiting()) else panic("no sack is waiting")
   @sacks[index].place = :air
@@ -80,7 +100,7 @@ pub fn Mail.toss(edit self, now: Decks) {
 // Moves the sack that's in the air on by one step, and if it has landed, returns it and the spot.
 pub fn Mail.advance(edit self, before: Decks, now: Decks) -> (Sack, Vector)? {
   claim follows(old @sacks, @sacks)
-  claim every i in 0..sack_count {
+  claim every i in 0..@sacks.size {
     @sacks[i] == (old @sacks)[i] or (old @sacks)[i].place is :air
   }
 
@@ -126,12 +146,12 @@ pub spec fn flew(before: Mail, after: Mail, start: Decks, end: Decks) -> Bool {
 // Knocks the last of the island's sacks off the launch, and returns it, unless they've all gone.
 pub fn Mail.spill(edit self) -> Sack? {
   claim follows(old @sacks, @sacks) and identical(@airborne, old @airborne)
-  claim every i in 0..sack_count {
+  claim every i in 0..@sacks.size {
     @sacks[i].place == if is_spillable(old @sacks, i) { :water } else { (old @sacks)[i].place }
   }
 
   // It returns the sack that went, if one did.
-  claim every i in 0..sack_count {
+  claim every i in 0..@sacks.size {
     if is_spillable(old @sacks, i) { result == some(@sacks[i]) }
   }
 
@@ -156,7 +176,7 @@ pub data Receipt { exchanged: List<Sack>, soaked: List<Sack>, missed: List<Sack>
 pub fn Mail.receipt(self) -> Receipt {
   proved require @airborne is none
 
-  claim result.exchanged.size + result.soaked.size + result.missed.size == sack_count
+  claim result.exchanged.size + result.soaked.size + result.missed.size == @sacks.size
   claim every sack in @sacks {
     result.exchanged.has(sack) or result.soaked.has(sack) or result.missed.has(sack)
   }

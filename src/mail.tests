@@ -24,7 +24,7 @@ test "six sacks go up and six come down, by turns" {
     expect mail.fly(alongside()).place == :aboard(:launch)
   }
 
-  expect mail.next() is none and names(mail.receipt().exchanged) == labels
+  expect mail.next() is none and names(mail.receipt().exchanged) == labels[..12]
 }
 
 test "the receipt tells exchanged, soaked and missed apart" {
@@ -52,4 +52,26 @@ test "only the island's sacks that are still in the launch can be spilled" {
   mail.toss(alongside())
   for _ in 0..4 { expect mail.spill() is not none }
   expect mail.spill() is none and mail.sacks[2].place == :air
+}
+
+test "a load of sixteen adds four sacks to the usual twelve" {
+  sacks = new_sacks(16)
+  expect sacks[..12] == Mail.new().sacks
+  expect sacks[12..].map(sack => "{sack.label} from the {sack.from}") == [
+    "Wool from the launch",
+    "Lamp oil from the ship",
+    "Lace from the launch",
+    "Almanacs from the ship",
+  ]
+}
+
+test "a load is tossed in its own order, and each sack crosses in its own direction" {
+  late = [1, 3].map(position => Sack { ..new_sack(position), late_from: :july })
+  var load = Mail.of(late + new_sacks(2))
+  for place in [Vessel.launch, :launch, :ship, :launch] {
+    expect load.fly(alongside()).place == :aboard(place)
+  }
+
+  expect load.receipt().exchanged.map(sack => sack.late_from)
+    == [some(:july), some(:july), none, none]
 }

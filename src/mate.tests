@@ -2,6 +2,7 @@
 import ./coxswain { steer }
 import ./mail { Receipt }
 import ./messages_view
+import ./month { Month }
 
 // The coxswain looks at the gauges every 0.4 seconds, and takes `delay` steps to press Space.
 fn play(
@@ -35,8 +36,7 @@ test "good steering and timing exchange every sack with every ship" {
 
 // Steers only between tosses, since the mate supposes that the orders stay as they are. Expects
 // every sack that's tossed at his call to cross.
-fn play_by_the_call(mail_ship: Ship, seed: u64, delay: Int) -> Receipt {
-  var trip = Passage.new(mail_ship, seed)
+fn play_by_the_call(take trip: Passage, delay: Int) -> Receipt {
   loop {
     if trip.receipt() is some(receipt) { return receipt }
     if trip.steps % 20 == 0 { steer(edit trip, 3.5) }
@@ -59,7 +59,16 @@ test "on any swell, a player who answers the call within 0.4 seconds exchanges e
   seed: u64,
   delay: Reaction,
 ) {
-  expect play_by_the_call(mail_ship, seed, delay).exchanged.size == 12
+  expect play_by_the_call(Passage.new(mail_ship, seed), delay).exchanged.size == 12
+}
+
+test "on any swell, good steering and timing deliver all of each month's mail" (
+  month: Month,
+  seed: u64,
+  delay: Reaction,
+) {
+  trip = Passage.in_season(month, mail.new_sacks(month.sacks), seed)
+  expect play_by_the_call(trip, delay).exchanged.size == month.sacks
 }
 
 test "the call is good for every reaction, on swells where a toss misses between two that cross" {
@@ -71,7 +80,7 @@ test "the call is good for every reaction, on swells where a toss misses between
     (:northern_star, 25),
     (:northern_star, 46),
   )
-  expect play_by_the_call(mail_ship, u64(seed), each(0..=20)).exchanged.size == 12
+  expect play_by_the_call(Passage.new(mail_ship, u64(seed)), each(0..=20)).exchanged.size == 12
 }
 
 expect play(:petrel, 11429509598260914803, 3.5, 15, trip => is_good_moment(trip)).soaked.is_empty()

@@ -3,6 +3,7 @@ import ./decks { Decks }
 import ./flight
 import ./launch { Launch }
 import ./mail { Mail, Receipt, Sack }
+import ./month { Month }
 import ./motion { Body, Vector }
 import ./ship { Ship }
 import ./swell { Swell }
@@ -29,6 +30,8 @@ type News { event: Event, step: Size }
 
 pub type Passage {
   pub readonly ship: Ship,
+  // Which of a season's sailings this is. A single passage has none.
+  pub readonly month: Month? = none,
   pub readonly launch: Launch,
   pub readonly steps: Size = 0,
   // How many of those steps have come since the passage was over.
@@ -56,6 +59,10 @@ pub type Passage {
 // meets.
 pub fn Passage.new(mail_ship: Ship, seed: u64) -> Passage {
   Passage { ship: mail_ship, launch: Launch.new(56.0, 8.0, 7), swell: Swell.new(mail_ship, seed) }
+}
+
+pub fn Passage.in_season(month: Month, take load: List<Sack>, seed: u64) -> Passage {
+  Passage { ..Passage.new(month.ship, seed), month, mail: Mail.of(load) }
 }
 
 pub fn Passage.seconds(self) -> F64 { motion.seconds(@steps) }
