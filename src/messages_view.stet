@@ -70,3 +70,12 @@ test "a landing is told by where the sack ended up" {
   expect describe_landing(Sack { ..tea, place: :aboard(:ship) }).text == "Tea safe in the hatch!"
   expect describe_landing(Sack { ..tea, place: :aboard(:launch) }).text.contains("fell back")
 }
+
+test "a strike and a landing fit on the narrowest line, whichever sacks they're about" {
+  sacks = mail.new_sacks(16)
+  spilled = each([none] + sacks.filter(sack => sack.from is :launch).map(sack => some(sack)))
+  landed = Sack { ..each(sacks), place: each(:aboard(:launch), :aboard(:ship), :water) }
+  strike = describe_event(:struck(spilled), shares_line: true)
+  expect strike.text.size + describe_landing(landed).text.size <= 79
+  expect describe_event(:struck(spilled), shares_line: false).text.size <= 79
+}

@@ -28,12 +28,13 @@ pub fn draw(edit frame: Frame, trip: Passage, is_paused: Bool) {
 }
 
 fn draw_heading(edit frame: Frame, trip: Passage) {
-  name = "RMS {trip.ship.title}, {trip.ship.knots.to_fixed(1)} knots"
-  frame.put(1, 0, name.pad_end(32), Style { bold: true })
+  date = if trip.month is some(month) { "{month.title}: " } else { "" }
+  name = "{date}RMS {trip.ship.title}, {trip.ship.knots.to_fixed(1)} knots ".pad_end(32)
+  frame.put(1, 0, name, Style { bold: true })
 
   remaining = max(passage.headland - trip.distance_logged(), 0.0)
   style = Style { color: if remaining < 200.0 { :red } else { :usual } }
-  track = frame.columns - 50
+  track = frame.columns - 18 - name.size
   done = (trip.distance_logged() / passage.headland * F64(track)).to_int_clamped(0, track)
   frame.append("━".repeat(done), style)
   frame.append("·".repeat(track - done), Style { dim: true })

@@ -3,6 +3,8 @@ import ./above { Above }
 import ./astern { Astern }
 import ./coxswain
 import ./decks { Vessel }
+import ./mail
+import ./month { Month }
 import ./passage { Order }
 import ./ship { Ship }
 
@@ -288,4 +290,35 @@ test "in a window of any shape, a launch that strikes is seen whole, and beside 
 
 test "a launch that strikes is seen beside the hull in very tall, very wide and very large windows" {
   watch_strikes(each((80, 400), (600, 24), (480, 135)), :northern_star, 0)
+}
+
+test "a sailing's heading names its month, and the gauges show the largest load" {
+  month = each(Month.all)
+  var screen = Frame.new((80, 24))
+  draw(edit screen, Passage.in_season(month, mail.new_sacks(16) + mail.new_sacks(12), 0), false)
+  lines = screen.text().lines().map(line => Text(line.trim()))
+  expect lines[0].starts_with("{month.title}: RMS {month.ship.title}, ")
+  expect lines[0].ends_with("·· headland 1000 m")
+  expect lines[19].ends_with("OURS  {" ■".repeat(14)}")
+  expect lines[20].ends_with("THEIRS{" ■".repeat(14)}")
+}
+
+test "the longest last lines of a load of sixteen fit the narrowest window" {
+  (spills_lace, crunch) =
+    each((true, "Crunch! Lace overboard."), (false, "Crunch! You hit the hull."))
+  kept_back = if spills_lace { "Lace" } else { "Almanacs" }
+  var trip = Passage.in_season(:august, mail.new_sacks(16), 0)
+  while trip.mail.next()?.label != kept_back or trip.refusal() is not none {
+    if trip.steps % 20 == 0 { coxswain.steer(edit trip, 2.0) }
+    if trip.mail.next()?.label != kept_back { trip.give(:toss) }
+    trip.advance()
+  }
+
+  for _ in 0..6 { trip.give(:steer_in) }
+  while not trip.is_over() {
+    if trip.news().any(((event, _)) => event is :struck(_)) { trip.give(:toss) }
+    trip.advance()
+  }
+
+  expect message_on_screen(trip) == "{crunch} Almanacs safe in the launch! That's all the mail."
 }
