@@ -1,5 +1,6 @@
 // Which screen the player is on. This module knows nothing about the terminal.
 import random
+import ./logbook { Logbook }
 import ./mail { Receipt }
 import ./passage { Order, Passage }
 import ./ship { Ship }
@@ -7,12 +8,18 @@ import ./ship { Ship }
 // How long the sea stays on the screen after a passage, so that the last sack is seen to land.
 const lingering_steps = 75
 
-pub type Scene = harbor | at_sea(Passage) | finished(Receipt)
+// A line of the harbor's list.
+pub type Choice = single(Ship) | season
+
+pub const choices: List<Choice> = Ship.all.map(ship => Choice.single(ship)) + [Choice.season]
+
+pub type Scene = harbor | season_page | at_sea(Passage) | finished(Receipt)
 
 pub type App {
-  pub readonly chosen: Ship = :petrel,
+  pub readonly chosen: Choice = :single(:petrel),
   pub readonly scene: Scene = :harbor,
   pub readonly is_paused: Bool = false,
+  pub readonly book: Logbook = Logbook.new(),
   // Gives each passage a swell of its own.
   rng: random.Rng,
 }
@@ -23,7 +30,7 @@ spec fn keeps_the_receipt(before: Scene, after: Scene) -> Bool {
   :at_sea(trip) = before else return true
   paper = trip.receipt() else return true
   match after {
-    :harbor => false
+    :harbor | :season_page => false
     :at_sea(later) => later.receipt() == some(paper)
     :finished(shown) => shown == paper
   }
@@ -31,25 +38,55 @@ spec fn keeps_the_receipt(before: Scene, after: Scene) -> Bool {
 
 pub fn App.new(seed: u64) -> App { App { rng: random.new(seed) } }
 
-// Moves down the list of ships, or up it if `by` is negative, and goes around at its ends.
+// Moves down the harbor's list, or up it if `by` is negative, and goes around at its ends.
 pub fn App.choose(edit self, by: Int) {
-  @chosen = Ship.all[(Int(@chosen) + by).floor_mod(Ship.all.size)]
+  require @scene is :harbor
+
+  line = choices.find(@chosen) else panic("every choice is listed")
+  @chosen = choices[(line + by).floor_mod(choices.size)]
+}
+
+// Does what Enter does in the harbor, and on the season's page.
+pub fn App.go_ahead(edit self) {
+  require @scene is :harbor | :season_page
+
+  if @chosen is :season and @scene is :harbor {
+    @scene = :season_page
+  } else if @chosen is :season and @book.season.is_over() {
+    @book.start_season()
+  } else {
+    @cast_off()
+  }
 }
 
 pub fn App.cast_off(edit self) {
   require @scene is not :at_sea(_)
 
-  @scene = :at_sea(Passage.new(@chosen, @rng.next()))
+  @scene = :at_sea(match @chosen {
+    :single(mail_ship) => Passage.new(mail_ship, @rng.next())
+    :season => {
+      month = @book.season.next_month() else panic("the season is over")
+      Passage.in_season(month, @book.season.load(), @rng.next())
+    }
+  })
+
   @is_paused = false
 }
 
-// Goes from a passage that's over to its receipt, and from anywhere else to the harbor.
+// Goes from a passage that's over to its receipt, from a season's receipt to the season's page, and
+// from anywhere else to the harbor.
 pub fn App.leave_scene(edit self) {
   claim (@scene is :finished(_)) == (old @scene is :at_sea(trip) and trip.is_over())
   claim @scene is not :at_sea(_)
 
   receipt = if @scene is :at_sea(trip) { trip.receipt() } else { none }
-  @scene = if receipt is some(paper) { :finished(paper) } else { :harbor }
+  @scene = if receipt is some(paper) {
+    :finished(paper)
+  } else if @scene is :finished(_) and @chosen is :season {
+    :season_page
+  } else {
+    :harbor
+  }
 }
 
 pub fn App.toggle_pause(edit self) { @is_paused = not @is_paused }
@@ -62,8 +99,10 @@ pub fn App.give(edit self, order: Order) {
 pub fn App.advance(edit self) {
   if @is_paused { return }
   if edit @scene is :at_sea(trip) {
+    was_over = trip.is_over()
     trip.advance()
     receipt = trip.receipt() else return
+    if not was_over and trip.month is not none { @book.record(trip.mail.sacks) }
     if trip.steps_since_end >= lingering_steps { @scene = :finished(receipt) }
   }
 }

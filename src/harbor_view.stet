@@ -1,10 +1,10 @@
-// The first screen, which explains the job and lists the ships.
+// The first screen, which explains the job and lists the ships and the season.
 import extra/tui { Frame, Style }
+import ./app { Choice }
 import ./picture { Ink, Window }
-import ./ship { Ship }
 
 const page_columns = 72
-const page_rows = 22
+const page_rows = 23
 
 const briefing = """
   She doesn't stop here. Hold the launch level with her yellow hatch, and
@@ -16,9 +16,9 @@ const briefing = """
   theirs down just before the top. Closer is easier, until you hit her.
   """
 
-pub fn draw(edit frame: Frame, chosen: Ship) {
+pub fn draw(edit frame: Frame, chosen: Choice) {
   left = (frame.columns - page_columns) / 2
-  top = (frame.rows - page_rows) / 2
+  top = (frame.rows - page_rows).ceil_div(2)
   frame.put(left, top, "ALONGSIDE THE MAIL SHIP", Style { color: :yellow, bold: true })
 
   var poster = Frame.new((page_columns, 7))
@@ -28,13 +28,21 @@ pub fn draw(edit frame: Frame, chosen: Ship) {
 
   for row, line in briefing.lines() { frame.put(left, top + 9 + row, line, Style {}) }
 
-  for row, ship in Ship.all {
-    marker = if ship == chosen { ">" } else { " " }
-    line = "{marker} RMS {ship.title.pad_end(15)}{ship.knots.to_fixed(1)} knots   {ship.remark}"
-    frame.put(left, top + 17 + row, line.pad_end(page_columns), Style { reverse: ship == chosen })
+  for row, choice in app.choices {
+    marker = if choice == chosen { ">" } else { " " }
+    line = "{marker} {describe(choice)}"
+    frame.put(left, top + 17 + row, line.pad_end(page_columns), Style { reverse: choice == chosen })
   }
 
-  frame.put(left, top + 21, "↑↓ choose a ship   Enter cast off   Q quit", Style { dim: true })
+  action = if chosen is :season { "open the season" } else { "cast off" }
+  frame.put(left, top + 22, "↑↓ choose   Enter {action}   Q quit", Style { dim: true })
+}
+
+fn describe(choice: Choice) -> Text {
+  match choice {
+    :single(ship) => "RMS {ship.title.pad_end(15)}{ship.knots.to_fixed(1)} knots   {ship.remark}"
+    :season => "The season         six sailings, to win or lose the mail contract"
+  }
 }
 
 // A ship from the side, with a launch running out to its hatch. The units are pixels.

@@ -40,7 +40,7 @@ test "it says so if there's no terminal" {
 test "a passage runs on the clock, from the harbor to the receipt" {
   set_time_limit(120s)
   run_as_written()
-  Stdin.after(1s, "w\r")
+  Stdin.after(1s, "ss\r")
   Stdin.after(114s, "q")
   expect main() == 0
   expect Stdout.out.contains("ENGINE") and Stdout.out.contains("MISSED 12")

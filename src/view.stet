@@ -6,6 +6,7 @@ import ./harbor_view
 import ./motion
 import ./receipt_view
 import ./sea_view
+import ./season_view
 
 const min_columns = 80
 const min_rows = 24
@@ -30,14 +31,25 @@ pub fn show(edit app: App) {
 fn draw(edit frame: tui.Frame, app: App) {
   match app.scene {
     :harbor => harbor_view.draw(edit frame, app.chosen)
+    :season_page => season_view.draw(edit frame, app.book)
     :at_sea(trip) => sea_view.draw(edit frame, trip, app.is_paused)
-    :finished(receipt) => receipt_view.draw(edit frame, app.chosen, receipt)
+    :finished(receipt) => match app.chosen {
+      :single(mail_ship) => receipt_view.draw(edit frame, mail_ship, receipt)
+      :season => {
+        sailing = app.book.season.sailed.last() else panic("a sailing wasn't counted")
+        receipt_view.draw(edit frame, sailing.month.ship, receipt, sailing)
+      }
+    }
   }
 }
 
 fn handle_input(edit app: App) {
   match app.scene {
     :harbor => handle_harbor(edit app)
+    :season_page => {
+      if ui.is_pressed(:enter) { app.go_ahead() }
+      if ui.is_pressed(:escape) { app.leave_scene() }
+    }
     :at_sea(_) => handle_sea(edit app)
     // Space isn't used here, since a toss that came a moment too late would dismiss the receipt.
     :finished(_) => if ui.is_pressed(:enter) or ui.is_pressed(:escape) { app.leave_scene() }
@@ -47,7 +59,7 @@ fn handle_input(edit app: App) {
 fn handle_harbor(edit app: App) {
   if is_pressed(:up, 'w') { app.choose(-1) }
   if is_pressed(:down, 's') { app.choose(1) }
-  if ui.is_pressed(:enter) { app.cast_off() }
+  if ui.is_pressed(:enter) { app.go_ahead() }
 }
 
 // The ship is at the top of the screen and heads right, so each arrow moves the launch its own way.

@@ -43,12 +43,13 @@ fn at_sea() -> Game {
   game
 }
 
-test "the arrows choose a ship, and go around the list" {
+test "the arrows choose a ship or the season, and go around the list" {
   var game = Game {}
   expect game.press("").contains("> RMS Petrel")
   expect game.press(down).contains("> RMS Corinna")
-  expect game.press(up + up).contains("> RMS Northern Star")
-  expect game.press("s").contains("> RMS Petrel")
+  expect game.press(up + up).contains("> The season")
+  expect game.press("w").contains("> RMS Northern Star")
+  expect game.press("ss").contains("> RMS Petrel")
 }
 
 test "Enter casts off to meet the chosen ship, and Esc gives up" {
@@ -111,7 +112,7 @@ test "Space does nothing away from the hatch, and the screen says why" {
 
 test "the receipt appears at the headland, and stays until Enter" {
   var game = Game {}
-  _ = game.press("w\r")
+  _ = game.press("ss\r")
   while game.app.scene is :at_sea(_) { game.app.advance() }
   screen = game.press(" ")
   expect screen.contains("Alongside RMS Northern Star")
@@ -131,7 +132,7 @@ fn receipt_after(choice: Str, presses: Int) -> List<Text> {
 test "a launch that only hits the hull is told that nothing got through" {
   (choice, presses, counts) = each(
     ("", 2, "EXCHANGED 0             SOAKED 2                MISSED 10"),
-    ("w", 3, "EXCHANGED 0             SOAKED 1                MISSED 11"),
+    ("ss", 3, "EXCHANGED 0             SOAKED 1                MISSED 11"),
     ("", 4, "EXCHANGED 0             SOAKED 4                MISSED 8"),
   )
 
@@ -155,7 +156,7 @@ test "a launch that's left alone is told that the mail will keep" {
 // Steers in toward the Northern Star, and stops when the first sack is ready, at the longest reach.
 fn first_sack_ready(size: (Int, Int)) -> Game {
   var game = Game { session: ui.Session.new(size) }
-  _ = game.press("w\r{up}{up}")
+  _ = game.press("ss\r{up}{up}")
   while game.trip().refusal() is not none {
     for _ in 0..steps_a_frame { game.app.advance() }
   }
@@ -206,7 +207,7 @@ fn gauges(screen: Str) -> List<List<Char>> {
 // Leaves the launch alone beside the Northern Star, and stops a second before the headland.
 fn near_headland() -> Game {
   var game = Game {}
-  _ = game.press("w\r")
+  _ = game.press("ss\r")
   while game.trip().seconds() < 107.0 { game.app.advance() }
   game
 }
@@ -358,4 +359,138 @@ test "a launch that keeps hitting the hull is always seen, and never over the sh
   expect game.trip().mail.sacks.count(sack => sack.place is :water) == 5
   while game.app.scene is :at_sea(_) { game.app.advance() }
   expect game.press("").contains("EXCHANGED 0             SOAKED 5                MISSED 7")
+}
+
+fn on_season_page() -> Game {
+  var game = Game {}
+  _ = game.press("w\r")
+  game
+}
+
+// The lines of a screen, with one space between words.
+fn words_of(screen: Str) -> List<Text> { screen.lines().map(line => line.words().list().join(" ")) }
+
+// Lets the passage run until its receipt shows.
+fn Game.run_out(edit self) -> List<Text> {
+  while @app.scene is :at_sea(_) { @app.advance() }
+  words_of(@press(""))
+}
+
+test "the season's page starts with nothing sailed, and single passages leave it so" {
+  var game = Game {}
+  page = game.press("w\r")
+  expect words_of(page)[3..14] == [
+    "MONTH SHIP DELIVERED SOAKED RETURNED WAITING",
+    "July Petrel - - - -",
+    "August Petrel - - - -",
+    "September Corinna - - - -",
+    "October Corinna - - - -",
+    "November Northern Star - - - -",
+    "December Northern Star - - - -",
+    "═".repeat(72),
+    "Delivered 0 Lost 0 Limit 15 Best none yet",
+    "",
+    "Next is July, the Petrel, with 12 sacks.",
+  ]
+
+  expect page.contains("Lose 15, and you lose the contract.")
+  expect game.press("\x1b").contains("> The season")
+  _ = game.press("s\r")
+  expect game.run_out().has("Enter back to the harbor Q quit")
+  expect game.press("\r\r\x1b").contains("> RMS Petrel")
+  expect game.press("w\r") == page
+}
+
+test "strikes spill the last of the island's sacks, and the season ends when 15 are lost" {
+  var game = on_season_page()
+  _ = game.press("\r{up.repeat(6)}")
+  expect game.run_out().has("Alongside RMS Petrel, at 12.5 knots, in July")
+  page = words_of(game.press(each("\r", "\x1b")))
+  expect page.has("July Petrel 0 5 0 7")
+  expect page.has("Next is August, the Petrel, with 23 sacks, 7 of them late.")
+
+  sea = words_of(game.press("\r{up.repeat(6)}"))
+  expect sea[0].starts_with("August: RMS Petrel")
+  expect sea[19].ends_with("OURS{" ■".repeat(9)}") and sea[20].ends_with("THEIRS{" ■".repeat(14)}")
+  expect game.run_out()[4..15] == [
+    "EXCHANGED 0",
+    "SOAKED 5",
+    "↑ Postcards ↑ Smoked herring ↑ Tax returns",
+    "↑ Wool ↑ Lace",
+    "MISSED 18",
+    "↑ Letters (Jul) ↓ Newspapers (Jul) ↓ Medicines (Jul)",
+    "↓ Pension money (Jul) ↓ Seed catalogs (Jul) ↓ School books (Jul)",
+    "↓ Tea (Jul) ↑ Letters ↓ Newspapers",
+    "↑ Parcels ↓ Medicines ↑ Knitted socks",
+    "↓ Pension money ↓ Seed catalogs ↓ School books",
+    "↓ Tea ↓ Lamp oil ↓ Almanacs",
+  ]
+
+  ending = words_of(game.press("\r"))
+  expect ending.has("August Petrel 0 5 18 0") and ending.has("September Corinna - - - -")
+  expect ending.has("Delivered 0 Lost 28 Limit 15 Best 0") and ending.has("The contract is lost.")
+}
+
+// Holds station, and tosses when that's wanted, until this many more sacks have left their vessels
+// and come down. As the mate supposes, it steers only between tosses.
+fn Game.toss(edit self, count: Int, wants_toss: fn(Passage) -> Bool) {
+  for _ in 0..count {
+    while @trip().refusal() is not none or not wants_toss(@trip()) {
+      expect not @trip().is_over()
+      @hold_station(3.5)
+    }
+
+    @app.give(:toss)
+    while @trip().mail.airborne is not none { @app.advance() }
+  }
+}
+
+// Sails from the season's page and back to it. It soaks some sacks, exchanges some, and misses the
+// rest.
+fn Game.sail(edit self, exchanged: Int, soaked: Int = 0) -> List<Text> {
+  _ = @press("\r")
+  @toss(soaked, trip => would_splash(trip))
+  @toss(exchanged, trip => mate.is_good_moment(trip))
+  while not @trip().is_over() { @hold_station(3.5) }
+  _ = @run_out()
+  words_of(@press("\r"))
+}
+
+test "good steering and timing deliver all 84 sacks" {
+  var game = on_season_page()
+  for sacks in [12, 16, 12, 16, 12] { _ = game.sail(sacks) }
+  page = game.sail(16)
+  expect page.has("Delivered 84 Lost 0 Limit 15 Best 84")
+  expect page.has("The contract is yours for another year.")
+}
+
+// By the end of November it has soaked 14 sacks, and delivered the other 54.
+fn Game.sail_to_december(edit self) {
+  for (exchanged, soaked) in [(10, 2), (13, 3), (9, 3), (13, 3), (9, 3)] {
+    _ = @sail(exchanged, soaked)
+  }
+}
+
+test "14 lost keep the contract, 15 lose it, and the best is that of the better season" {
+  var game = on_season_page()
+  game.sail_to_december()
+  expect words_of(game.press("")).has("Delivered 54 Lost 14 Limit 15 Best none yet")
+  won = game.sail(16)
+  expect won.has("Delivered 70 Lost 14 Limit 15 Best 70")
+  expect won.has("The contract is yours for another year.")
+
+  fresh = words_of(game.press("\r"))
+  expect fresh.has("July Petrel - - - -") and fresh.has("Delivered 0 Lost 0 Limit 15 Best 70")
+
+  game.sail_to_december()
+  lost = game.sail(15)
+  expect lost.has("December Northern Star 15 0 1 0") and lost.has("The contract is lost.")
+  expect lost.has("Delivered 69 Lost 15 Limit 15 Best 70")
+}
+
+test "sacks that are missed in August wait for September" {
+  var game = on_season_page()
+  _ = game.sail(12)
+  expect game.sail(12).has("August Petrel 12 0 0 4")
+  expect game.sail(16).has("September Corinna 16 0 0 0")
 }
