@@ -73,19 +73,27 @@ pub fn App.cast_off(edit self) {
   @is_paused = false
 }
 
-// Goes from a passage that's over to its receipt, from a season's receipt to the season's page, and
-// from anywhere else to the harbor.
+// Ends a season's sailing that's still under way, counts it, and goes to its receipt.
+pub fn App.cut_sailing_short(edit self) {
+  :at_sea(trip) = @scene else return
+  if trip.month is none or trip.is_over() { return }
+  ended = trip.mail_if_ended()
+  @book.record(ended.sacks)
+  @scene = :finished(ended.receipt())
+}
+
+// Goes from a passage that's over, or any sailing of a season, to its receipt. Goes from a season's
+// receipt to the season's page, and from anywhere else to the harbor.
 pub fn App.leave_scene(edit self) {
-  claim (@scene is :finished(_)) == (old @scene is :at_sea(trip) and trip.is_over())
+  claim (@scene is :finished(_))
+    == (old @scene is :at_sea(trip) and (trip.is_over() or trip.month is not none))
   claim @scene is not :at_sea(_)
 
-  receipt = if @scene is :at_sea(trip) { trip.receipt() } else { none }
-  @scene = if receipt is some(paper) {
-    :finished(paper)
-  } else if @scene is :finished(_) and @chosen is :season {
-    :season_page
-  } else {
-    :harbor
+  match @scene {
+    :at_sea(trip) if trip.receipt() is some(paper) => @scene = :finished(paper)
+    :at_sea(trip) if trip.month is not none => @cut_sailing_short()
+    :finished(_) if @chosen is :season => @scene = :season_page
+    else => @scene = :harbor
   }
 }
 

@@ -105,6 +105,20 @@ pub fn Passage.receipt(self) -> Receipt? {
   if @is_over() { @mail.receipt() } else { none }
 }
 
+// Where the sacks would be if the passage ended now. One that's in the air is allowed to land.
+pub fn Passage.mail_if_ended(self) -> Mail {
+  claim result.airborne is none
+
+  var trip = copy self
+  while trip.mail.airborne is not none {
+    // Nobody is steering any longer, so a strike mustn't cost a sack.
+    trip.bracing_until = trip.steps + bracing_time
+    trip.advance()
+  }
+
+  trip.mail
+}
+
 // Positive while the hatch is ahead of the launch.
 pub fn Passage.distance_to_hatch(self) -> F64 { @ship.hatch - @launch.along }
 

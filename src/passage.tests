@@ -208,3 +208,24 @@ test "a toss crosses exactly when its true path meets the other deck, to within 
     trip.advance()
   }
 }
+
+test "ending a passage lands a sack just where the headland would" (seed: u64, flown: u8) {
+  var trip = Passage { ..alongside(seed: seed), steps: 7776 }
+  trip.give(:toss)
+  trip.run(Int(flown))
+  ended = trip.mail_if_ended().receipt()
+  trip.run(200)
+  expect trip.receipt() == ended and ended.missed.size == 11
+}
+
+test "a strike after a passage was ended spills nothing" {
+  var trip = alongside(gap: 1.0)
+  for _ in 0..6 { trip.give(:steer_in) }
+  while trip.launch.gap > 0.2 { trip.advance() }
+  trip.give(:toss)
+  expect trip.mail_if_ended().sacks[1..] == trip.mail.sacks[1..]
+
+  // Had it gone on, the strike would have come before the landing.
+  while trip.mail.airborne is not none { trip.advance() }
+  expect trip.mail.sacks[10].place is :water
+}

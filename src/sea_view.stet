@@ -6,8 +6,6 @@ import ./passage { Passage }
 import ./plan_view
 import ./section_view
 
-const keys = "←→ engine  ↑↓ rudder  C center it  Space toss  P pause  Esc give up  Q quit"
-
 pub fn draw(edit frame: Frame, trip: Passage, is_paused: Bool) {
   draw_heading(edit frame, trip)
 
@@ -24,7 +22,19 @@ pub fn draw(edit frame: Frame, trip: Passage, is_paused: Bool) {
   gauges_view.draw(edit frame, frame.columns - gauges_view.columns, plan_rows + 1, trip)
   message = if is_paused { [messages_view.paused()] } else { messages_view.describe(trip) }
   frame.put_row(1, frame.rows - 2, message)
-  frame.put(1, frame.rows - 1, keys, Style { dim: true })
+  frame.put(1, frame.rows - 1, keys(trip), Style { dim: true })
+}
+
+fn keys(trip: Passage) -> Text {
+  escape = if trip.month is none {
+    "give up"
+  } else if trip.is_over() {
+    "receipt"
+  } else {
+    "end sailing"
+  }
+
+  "←→ engine  ↑↓ rudder  C center it  Space toss  P pause  Esc {escape}  Q quit"
 }
 
 fn draw_heading(edit frame: Frame, trip: Passage) {

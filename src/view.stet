@@ -25,7 +25,10 @@ pub fn show(edit app: App) {
     }
   })
 
-  if is_letter_pressed('q') { ui.quit() }
+  if is_letter_pressed('q') {
+    app.cut_sailing_short()
+    ui.quit()
+  }
 }
 
 fn draw(edit frame: tui.Frame, app: App) {

@@ -494,3 +494,75 @@ test "sacks that are missed in August wait for September" {
   expect game.sail(12).has("August Petrel 12 0 0 4")
   expect game.sail(16).has("September Corinna 16 0 0 0")
 }
+
+test "Esc in a season counts the sailing, and three of them lose the contract" {
+  var game = on_season_page()
+  july = words_of(game.press("\r\x1b"))
+  expect july.has("EXCHANGED 0 SOAKED 0 MISSED 12")
+  expect july.has("The passengers waved. The mail will keep until next month.")
+  expect words_of(game.press("\r")).has("July Petrel 0 0 0 12")
+
+  sea = words_of(game.press("\r"))
+  expect sea[19].ends_with("OURS{" ■".repeat(14)}") and sea[20].ends_with("THEIRS{" ■".repeat(14)}")
+  august = game.press("\x1b")
+  expect august.contains("MISSED 28") and august.count("(Jul)") == 12
+  expect august.count("↑") == 15 and august.count("↓") == 15  // One of each is in the legend.
+  expect words_of(august).has("The passengers waved.")
+  page = words_of(game.press("\x1b"))
+  expect page.has("August Petrel 0 0 12 16")
+    and page.has("Delivered 0 Lost 12 Limit 15 Best none yet")
+
+  _ = game.press("\r\x1b")
+  ending = words_of(game.press("\r"))
+  expect ending.has("September Corinna 0 0 28 0") and ending.has("The contract is lost.")
+  expect ending.has("Delivered 0 Lost 40 Limit 15 Best 0")
+}
+
+test "the mail isn't said to keep after December" {
+  var game = on_season_page()
+  for sacks in [12, 16, 12, 16, 12] { _ = game.sail(sacks) }
+  expect words_of(game.press("\r\x1b")).has("The passengers waved.")
+}
+
+// Exchanges three of July's sacks, and calls the Medicines down as the mate shouts.
+fn medicines_in_air() -> Game {
+  var game = on_season_page()
+  _ = game.press("\r")
+  game.toss(3, trip => mate.is_good_moment(trip))
+  while not mate.is_good_moment(game.trip()) { game.hold_station(3.5) }
+  expect game.press("").contains("NOW!")
+  _ = game.press(" ")
+  expect game.wait(5).contains("Sack away!")
+  game
+}
+
+test "Esc lets a sack in the air land and count, even in a pause" {
+  var game = medicines_in_air()
+  expect game.press(each("", "p")).lines()[23].ends_with("Esc end sailing  Q quit")
+  expect words_of(game.press("\x1b")).has("EXCHANGED 4 SOAKED 0 MISSED 8")
+  expect words_of(game.press("\r")).has("July Petrel 4 0 0 8")
+  expect game.press("\r").contains("Get level with the hatch")
+}
+
+test "Q counts a sailing as Esc does, even in a pause or a window that's too small" {
+  var game = medicines_in_air(), by_escape = copy game
+  _ = by_escape.press("\x1b")
+  _ = game.press(each("", "p"))
+  game.session.resize(each((80, 24), (40, 10)))
+  _ = game.press("q")
+  expect game.session.has_quit() and game.app.book == by_escape.app.book
+  load = game.app.book.season.load()
+  expect load.size == 24 and load[0].label == "Knitted socks" and load[0].late_from == :july
+}
+
+test "a sailing that's over is counted once, however it's left" {
+  var game = on_season_page()
+  _ = game.press("\r")
+  game.toss(12, trip => mate.is_good_moment(trip))
+  counted = game.app.book
+  expect counted.season.delivered() == 12
+  expect game.wait(12).lines()[23].trim_end().ends_with("Esc receipt  Q quit")
+  _ = game.press(each("", "\x1b", "q"))
+  _ = game.wait(40)
+  expect game.app.book == counted
+}
