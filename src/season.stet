@@ -1,4 +1,5 @@
 // A season on the mail contract: what each sailing did, and which sacks are left for the next.
+import bytes { Bytes }
 import ./mail { Sack }
 import ./month { Month }
 
@@ -12,9 +13,9 @@ pub type Count = Int where 0 <= it <= 84
 pub data Sailing { month: Month, delivered: Count, soaked: Count, returned: Count, waiting: Count }
 
 pub type Season {
-  pub readonly sailed: List<Sailing> = [],
+  pub readonly sailed: List<Sailing>,
   // The sacks that are waiting, by their positions in the last sailing's new mail.
-  late: List<Size> = [],
+  late: List<Size>,
 }
   claim @sailed.size <= 6
   claim every i, row in @sailed { Int(row.month) == i }
@@ -32,12 +33,19 @@ pub type Season {
   claim @late.size == (@sailed.last()?.waiting else 0)
   claim every position in @late { position < (@sailed.last()?.month.sacks else 0) }
   claim every i in 1..@late.size { @late[i - 1] < @late[i] }
+  // There's no sailing after the contract is lost.
+  claim if @sailed.size > 0 {
+    @sailed[..@sailed.size - 1].sum(row => row.soaked + row.returned) < 15
+  }
   // Nothing is left waiting when the season is over.
   claim if @sailed.size == 6 or @sailed.sum(row => row.soaked + row.returned) >= 15 {
     @late.is_empty()
   }
 
-pub fn Season.new() -> Season { Season {} }
+// The claims above are tested on whatever is read, so a season from a file obeys them too.
+pub Season is Bytes
+
+pub fn Season.new() -> Season { Season { sailed: [], late: [] } }
 
 pub fn Season.delivered(self) -> Int { @sailed.sum(row => row.delivered) }
 
