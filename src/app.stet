@@ -15,11 +15,15 @@ pub const choices: List<Choice> = Ship.all.map(ship => Choice.single(ship)) + [C
 
 pub type Scene = harbor | season_page | at_sea(Passage) | finished(Receipt)
 
+// How the logbook stands with its file. It's `due` from a change until the try that follows it.
+pub type Saving = done | due | failed
+
 pub type App {
   pub readonly chosen: Choice = :single(:petrel),
   pub readonly scene: Scene = :harbor,
   pub readonly is_paused: Bool = false,
-  pub readonly book: Logbook = Logbook.new(),
+  pub readonly book: Logbook,
+  pub readonly saving: Saving = :done,
   // Gives each passage a swell of its own.
   rng: random.Rng,
 }
@@ -36,7 +40,9 @@ spec fn keeps_the_receipt(before: Scene, after: Scene) -> Bool {
   }
 }
 
-pub fn App.new(seed: u64) -> App { App { rng: random.new(seed) } }
+pub fn App.new(seed: u64, take book: Logbook = Logbook.new()) -> App {
+  App { book, rng: random.new(seed) }
+}
 
 // Moves down the harbor's list, or up it if `by` is negative, and goes around at its ends.
 pub fn App.choose(edit self, by: Int) {
@@ -54,6 +60,7 @@ pub fn App.go_ahead(edit self) {
     @scene = :season_page
   } else if @chosen is :season and @book.season.is_over() {
     @book.start_season()
+    @saving = :due
   } else {
     @cast_off()
   }
@@ -79,6 +86,7 @@ pub fn App.cut_sailing_short(edit self) {
   if trip.month is none or trip.is_over() { return }
   ended = trip.mail_if_ended()
   @book.record(ended.sacks)
+  @saving = :due
   @scene = :finished(ended.receipt())
 }
 
@@ -110,9 +118,19 @@ pub fn App.advance(edit self) {
     was_over = trip.is_over()
     trip.advance()
     receipt = trip.receipt() else return
-    if not was_over and trip.month is not none { @book.record(trip.mail.sacks) }
+    if not was_over and trip.month is not none {
+      @book.record(trip.mail.sacks)
+      @saving = :due
+    }
+
     if trip.steps_since_end >= lingering_steps { @scene = :finished(receipt) }
   }
+}
+
+// Tries once to save the logbook, if it has changed. There's no file if there's no home folder.
+pub fn App.save_changes(edit self, file: Path?) {
+  if @saving is not :due { return }
+  @saving = if file is some(path) and @book.save(path) { :done } else { :failed }
 }
 
 test "the end of each passage stays in view for a moment before the receipt" {

@@ -4,24 +4,35 @@
 import cli
 import io
 import screen_io { ScreenIo }
+import settings
 import terminal
 import extra/term_ui as ui
 import ./app { App }
+import ./logbook { Logbook }
 import ./view
 
 // Take a launch out to the mail ship, and exchange sacks before the headland.
-data Options is cli.Cli {}
+data Options {
+  logbook: cli.File?,  // keep the season in FILE, and not in .mailship in your home folder
+}
+
+Options is cli.Cli { logbook as "--logbook FILE" }
+
+// The logbook's file is only ever read, or replaced whole.
+claim never uses files except [logbook.load, Logbook.save]
 
 // How long the program has to finish after a signal such as SIGTERM.
 const time_to_stop = 5s
 
 // Takes over the terminal, runs the view until it ends, and then puts the terminal back.
-fn run_on_screen(edit app: App) -> ui.Ending {
+fn run_on_screen(edit app: App, logbook_file: Path?) -> ui.Ending {
   (ending, received) = terminal.full_screen(time_to_stop, screen => with ScreenIo = screen.io() {
     ui.run(
       edit app,
       ui.Options { uses_mouse: false, uses_alt: false },
-      (edit draft, edit provider) => with ui.View = edit provider { view.show(edit draft) },
+      (edit draft, edit provider) => with ui.View = edit provider {
+        view.show(edit draft, logbook_file)
+      },
     )
   })
 
@@ -30,10 +41,17 @@ fn run_on_screen(edit app: App) -> ui.Ending {
   ending
 }
 
+// With no home folder and no option there's nowhere to save, but the game can still be played.
+fn open_logbook(options: Options) -> (Path?, Logbook) {
+  file = options.logbook?.path() else settings.path("HOME/.mailship")
+  (file, if file is some(path) { logbook.load(path) } else { Logbook.new() })
+}
+
 fn main() -> u8 {
-  _ = cli.read<Options>("mailship") catch e { return cli.report(e) }
-  var app = App.new(Random.bytes(8).load_le64(0))
-  ending = run_on_screen(edit app) catch e {
+  options = cli.read<Options>("mailship") catch e { return cli.report(e) }
+  (file, book) = open_logbook(options) catch e { return io.report(1, "mailship: {e}") }
+  var app = App.new(Random.bytes(8).load_le64(0), book)
+  ending = run_on_screen(edit app, file) catch e {
     return io.report(1, "mailship: can't use the terminal: {e}")
   }
 

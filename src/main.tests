@@ -55,6 +55,6 @@ test "the receipt reaches the terminal, however near its own moment Esc is press
   // The receipt is due in 200 ms.
   Stdin.after(Duration.from_ms(10 * each(0..=30)), "\x1b")
   Stdin.after(1s, "q")
-  _ = run_on_screen(edit app)
+  _ = run_on_screen(edit app, none)
   expect Stdout.out.contains("MISSED 12")
 }

@@ -14,7 +14,7 @@ const rules = """
   There are no second tries: Esc or Q at sea ends the sailing, and counts.
   """
 
-pub fn draw(edit frame: Frame, book: Logbook) {
+pub fn draw(edit frame: Frame, book: Logbook, has_save_failed: Bool) {
   left = (frame.columns - page_columns) / 2
   top = (frame.rows - page_rows) / 2
   frame.put(left, top, "A SEASON ON THE MAIL CONTRACT", Style { color: :yellow, bold: true })
@@ -30,6 +30,9 @@ pub fn draw(edit frame: Frame, book: Logbook) {
   frame.put(left, top + 9, "═".repeat(page_columns), Style { dim: true })
   frame.put(left, top + 10, totals(book), Style {})
   frame.put(left, top + 12, outlook(book.season), Style { bold: true })
+  if has_save_failed {
+    frame.put(left, top + 14, "The logbook couldn't be saved.", Style { color: :red, bold: true })
+  }
 
   for row, line in rules.lines() { frame.put(left, top + 16 + row, line, Style {}) }
 

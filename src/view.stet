@@ -14,7 +14,7 @@ const min_rows = 24
 const steps_a_frame = 2
 
 // This runs again after every key or timer, so the state changes only inside a handler.
-pub fn show(edit app: App) {
+pub fn show(edit app: App, logbook_file: Path?) {
   ui.with_size((columns, rows) => {
     if columns < min_columns or rows < min_rows {
       // Nothing here starts the clock, so a passage waits until the player can see it.
@@ -29,12 +29,15 @@ pub fn show(edit app: App) {
     app.cut_sailing_short()
     ui.quit()
   }
+
+  // This does nothing unless a handler above has just changed the logbook.
+  app.save_changes(logbook_file)
 }
 
 fn draw(edit frame: tui.Frame, app: App) {
   match app.scene {
     :harbor => harbor_view.draw(edit frame, app.chosen)
-    :season_page => season_view.draw(edit frame, app.book)
+    :season_page => season_view.draw(edit frame, app.book, app.saving is :failed)
     :at_sea(trip) => sea_view.draw(edit frame, trip, app.is_paused)
     :finished(receipt) => match app.chosen {
       :single(mail_ship) => receipt_view.draw(edit frame, mail_ship, receipt)

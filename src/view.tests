@@ -1,9 +1,13 @@
 // A Session runs the view with no terminal.
+import system { FakeDisk }
 import ./above { Above }
 import ./astern { Area, Astern }
 import ./coxswain
+import ./logbook
 import ./mate
 import ./passage { Passage }
+
+with Fs, Disk, FileInfo, FileControl = FakeDisk.new()
 
 const up = "\x1b[A"
 const down = "\x1b[B"
@@ -14,12 +18,12 @@ type Game { app: App = App.new(1), session: ui.Session = ui.Session.new((80, 24)
 
 fn Game.frame(edit self) -> tui.Frame {
   edit app = @app
-  @session.render((edit provider) => with ui.View = edit provider { show(edit app) })
+  @session.render((edit provider) => with ui.View = edit provider { show(edit app, "book") })
 }
 
 // Returns the text on the screen after these keys are typed.
 fn Game.press(edit self, keys: Str) -> Text {
-  @session.send_keys(keys)
+  @session.send_keys(keys, uses_alt: false)
   @frame().text()
 }
 
@@ -361,8 +365,9 @@ test "a launch that keeps hitting the hull is always seen, and never over the sh
   expect game.press("").contains("EXCHANGED 0             SOAKED 5                MISSED 7")
 }
 
+// Starts the game with whatever logbook has been saved, and opens the season.
 fn on_season_page() -> Game {
-  var game = Game {}
+  var game = Game { app: App.new(1, logbook.load("book")) }
   _ = game.press("w\r")
   game
 }
@@ -398,7 +403,7 @@ test "the season's page starts with nothing sailed, and single passages leave it
   _ = game.press("s\r")
   expect game.run_out().has("Enter back to the harbor Q quit")
   expect game.press("\r\r\x1b").contains("> RMS Petrel")
-  expect game.press("w\r") == page
+  expect game.press("w\r") == page and not Fs.files.has("book")
 }
 
 test "strikes spill the last of the island's sacks, and the season ends when 15 are lost" {
@@ -481,11 +486,13 @@ test "14 lost keep the contract, 15 lose it, and the best is that of the better 
 
   fresh = words_of(game.press("\r"))
   expect fresh.has("July Petrel - - - -") and fresh.has("Delivered 0 Lost 0 Limit 15 Best 70")
+  expect words_of(on_season_page().press("")) == fresh
 
   game.sail_to_december()
   lost = game.sail(15)
   expect lost.has("December Northern Star 15 0 1 0") and lost.has("The contract is lost.")
   expect lost.has("Delivered 69 Lost 15 Limit 15 Best 70")
+  expect words_of(on_season_page().press("")) == lost
 }
 
 test "sacks that are missed in August wait for September" {
@@ -500,7 +507,11 @@ test "Esc in a season counts the sailing, and three of them lose the contract" {
   july = words_of(game.press("\r\x1b"))
   expect july.has("EXCHANGED 0 SOAKED 0 MISSED 12")
   expect july.has("The passengers waved. The mail will keep until next month.")
-  expect words_of(game.press("\r")).has("July Petrel 0 0 0 12")
+  first_page = game.press("\r")
+  expect words_of(first_page).has("July Petrel 0 0 0 12")
+  _ = game.press("q")
+  game = on_season_page()
+  expect game.press("") == first_page
 
   sea = words_of(game.press("\r"))
   expect sea[19].ends_with("OURS{" ■".repeat(14)}") and sea[20].ends_with("THEIRS{" ■".repeat(14)}")
@@ -546,12 +557,13 @@ test "Esc lets a sack in the air land and count, even in a pause" {
 
 test "Q counts a sailing as Esc does, even in a pause or a window that's too small" {
   var game = medicines_in_air(), by_escape = copy game
-  _ = by_escape.press("\x1b")
+  by_escape.app.leave_scene()
   _ = game.press(each("", "p"))
   game.session.resize(each((80, 24), (40, 10)))
   _ = game.press("q")
   expect game.session.has_quit() and game.app.book == by_escape.app.book
-  load = game.app.book.season.load()
+  expect words_of(on_season_page().press("")).has("July Petrel 4 0 0 8")
+  load = logbook.load("book").season.load()
   expect load.size == 24 and load[0].label == "Knitted socks" and load[0].late_from == :july
 }
 
@@ -565,4 +577,30 @@ test "a sailing that's over is counted once, however it's left" {
   _ = game.press(each("", "\x1b", "q"))
   _ = game.wait(40)
   expect game.app.book == counted
+}
+
+test "a sailing is saved in the frame that ends it, and not before" {
+  var game = on_season_page()
+  _ = game.press("\r")
+  game.toss(11, trip => mate.is_good_moment(trip))
+  while not mate.is_good_moment(game.trip()) { game.hold_station(3.5) }
+  _ = game.press(" ")
+  while not game.trip().is_over() {
+    expect not Fs.files.has("book")
+    _ = game.wait(1)
+  }
+
+  expect words_of(on_season_page().press("")).has("July Petrel 12 0 0 0")
+}
+
+test "a single passage leaves a season's logbook as it is, however it ends" {
+  var game = on_season_page()
+  page = game.press("\r\x1b\r")
+  changes = Fs.changes_tried
+  _ = game.press("\x1bs\r{up.repeat(6)}")
+  expect game.run_out().has("EXCHANGED 0 SOAKED 5 MISSED 7")
+  _ = game.press("\r\r\x1b")
+  expect game.press("w\r") == page
+  _ = game.press("\x1bs\rq")
+  expect game.session.has_quit() and Fs.changes_tried == changes
 }
