@@ -1,0 +1,146 @@
+// These tests run the real main on a simulated machine, where it can be killed and started again.
+import extra/tui
+import server/scenarios {
+  HostProcess, becomes_true, main_host, read_file_bytes, run_command, start_command, wait,
+  write_file,
+}
+import ./main
+
+const home = ["HOME=/home/ann"]
+const usual_file = "/home/ann/.mailship"
+
+// The lines on the terminal, with one space between words.
+fn screen(game: HostProcess) -> List<Text> {
+  var pane = tui.Pane.new(80, 24, 0)
+  _ = pane.push(game.terminal_output().bytes)
+  pane.frame(0).text().lines().map(line => line.words().list().join(" "))
+}
+
+fn press(game: HostProcess, keys: Str) -> List<Text> {
+  game.type_text(keys)
+  wait(400ms)
+  screen(game)
+}
+
+fn open_season(arguments: Str = "") -> HostProcess {
+  game = start_command(arguments, has_terminal: true)
+  wait(400ms)
+  expect press(game, "w\r").has("A SEASON ON THE MAIL CONTRACT")
+  game
+}
+
+// Casts off, ends the sailing at once, and goes on to the season's page.
+const skip = "\r\x1b\r"
+
+fn on_machine(scene: fn()) {
+  scenarios.run(
+    main.main,
+    autostart: false,
+    settings: home,
+    files: [("/home/ann/notes", "")],
+    scene,
+  )
+}
+
+test "the logbook is in the home folder, unless --logbook names another" with scenarios {
+  on_machine(() => {
+    _ = press(open_season("--logbook other"), "{skip}{skip}q")
+    expect read_file_bytes(usual_file) is none
+    _ = press(open_season(), "{skip}q")
+    expect read_file_bytes(usual_file) is not none
+    expect screen(open_season()).has("August Petrel - - - -")
+    expect screen(open_season("--logbook other")).has("August Petrel 0 0 12 16")
+  })
+}
+
+test "Q at sea counts the sailing, and Ctrl-C or a kill leaves it still to be sailed"
+    with scenarios {
+  on_machine(() => {
+    game = open_season()
+    _ = press(game, "\r")
+    way = each("q", "Ctrl-C", "term", "kill")
+    match way {
+      "q" => game.type_text("q")
+      "Ctrl-C" => game.type_text("\x03")
+      "term" => game.signal(:term)
+      else => game.signal(:kill)
+    }
+
+    expect game.wait_for_exit(1s) is not none
+    expect screen(open_season())
+      .has(if way == "q" { "July Petrel 0 0 0 12" } else { "July Petrel - - - -" })
+  })
+}
+
+test "a file that isn't a logbook is named, and left as it was" with scenarios {
+  on_machine(() => {
+    _ = press(open_season(), "{skip}q")
+    real = read_file_bytes(usual_file) else panic("it wasn't saved")
+    contents = each("hello".bytes, "".bytes, real[..real.size / 2])
+    write_file("bad.log", contents)
+    refusal = run_command("--logbook bad.log")
+    expect refusal.exit_code == 1
+      and refusal.stderr == "mailship: \"bad.log\": it isn't a logbook\n"
+    expect read_file_bytes("bad.log") == contents
+  })
+}
+
+test "a logbook that can't be read is named" with scenarios {
+  on_machine(() => {
+    path = each("/home/ann", "/home/ann/notes/book")
+    refusal = run_command("--logbook {path}")
+    expect refusal.exit_code == 1 and refusal.stderr.contains(path)
+  })
+}
+
+test "after a save fails, the page says so, and the next sailing tries again" with scenarios {
+  on_machine(() => {
+    game = open_season()
+    scenarios.set_disk_fault(:full)
+    july = press(game, skip)
+    expect july.has("July Petrel 0 0 0 12") and july.has("The logbook couldn't be saved.")
+    scenarios.set_disk_fault(:ok)
+    august = press(game, skip)
+    expect august.has("August Petrel 0 0 12 16")
+      and not august.has("The logbook couldn't be saved.")
+    expect screen(open_season()) == august
+  })
+}
+
+test "with no home folder, the game can be played but not saved" with scenarios {
+  scenarios.run(main.main, autostart: false, () => {
+    expect press(open_season(), skip).has("The logbook couldn't be saved.")
+  })
+}
+
+test "with two games open, the last to save wins" with scenarios {
+  on_machine(() => {
+    first = open_season()
+    second = open_season()
+    _ = press(first, skip + skip)
+    page = press(second, skip)
+    _ = press(first, "q")
+    expect screen(open_season()) == page
+  })
+}
+
+test "whatever fails while two games save, the logbook opens with whole sailings" with scenarios {
+  on_machine(() => {
+    first = open_season()
+    _ = press(first, skip)
+    second = open_season()
+    simulate(() => {
+      first.type_text("\r\x1b\r\rq")
+      second.type_text("\rq")
+      wait(2s)
+    })
+
+    page = screen(open_season())
+    expect page.has("July Petrel 0 0 0 12")
+    expect [
+      ["August Petrel - - - -", "September Corinna - - - -"],
+      ["August Petrel 0 0 12 16", "September Corinna - - - -"],
+      ["August Petrel 0 0 12 16", "September Corinna 0 0 28 0"],
+    ].any(rows => page[5] == rows[0] and page[6] == rows[1])
+  })
+}
