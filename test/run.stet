@@ -1,7 +1,9 @@
 // Types into the built program, PROGRAM, on a terminal of its own, and checks what it draws.
 //
-// It casts off, gives an order and waits for the bow wave. src/view.tests covers whole screens.
+// It casts off, gives an order and waits for the bow wave, and then keeps a logbook on a real disk.
+// src/view.tests covers whole screens.
 import exec
+import io
 import net
 import settings
 import tasks
@@ -15,30 +17,79 @@ fn wait_for(terminal: net.Conn, edit screen: tui.Pane, text: Str) {
   }
 }
 
-fn main() {
+type Game { child: exec.Child, screen: tui.Pane }
+
+fn Game.start() -> Game {
   program = settings.program("PROGRAM") else panic("PROGRAM isn't set")
   options = exec.Start {
     input: :terminal,
     output: :terminal,
     rows: 24,
     columns: 80,
+    settings: [exec.EnvVar { name: "HOME", value: "home" }],
     input_permit: exec.any_input(),
   }
 
   :started(child) = exec.start(program, options) else panic("it didn't start")
-  terminal = Exec.stream(child, :input) else panic("it has no terminal")
-  var screen = tui.Pane.new(80, 24, 0)
-  wait_for(terminal, edit screen, "> RMS Petrel")
-  terminal.add("s".bytes)
-  wait_for(terminal, edit screen, "> RMS Corinna")
-  terminal.add("\rdd".bytes)
-  wait_for(terminal, edit screen, "10.1 kn")
-  wait_for(terminal, edit screen, "m opening ↓")
-  terminal.add("p".bytes)
-  wait_for(terminal, edit screen, "Paused")
+  var game = Game { child, screen: tui.Pane.new(80, 24, 0) }
+  game.press("", "> RMS Petrel")
+  game
+}
+
+// Types the keys, and waits for the screen to show `text`.
+fn Game.press(edit self, keys: Str, text: Str) {
+  terminal = Exec.stream(@child, :input) else panic("it has no terminal")
+  terminal.add(keys.bytes)
+  wait_for(terminal, edit @screen, text)
+}
+
+fn Game.quit(take self) {
+  terminal = Exec.stream(@child, :input) else panic("it has no terminal")
   terminal.add("q".bytes)
 
   // Read to the end, since it can't end while the terminal's buffer is full.
   while tasks.limit_waits(10s, () => terminal.next()) is not none {}
-  if not exec.wait_for_end(child) is :exited(0) { panic("it didn't end cleanly") }
+  if not exec.wait_for_end(@child) is :exited(0) { panic("it didn't end cleanly") }
+}
+
+fn play_a_passage() {
+  var game = Game.start()
+  game.press("s", "> RMS Corinna")
+  game.press("\rdd", "10.1 kn")
+  game.press("", "m opening ↓")
+  game.press("p", "Paused")
+  game.quit()
+  if io.exists("home/.mailship") { panic("a single passage wrote the logbook") }
+}
+
+// The logbook's folder gives way to a plain file during July, and is back for August.
+fn play_a_season() {
+  july = "July        Petrel                    0          0          0         12"
+  august = "August      Petrel                    0          0         12         16"
+  var game = Game.start()
+  game.press("w\r\r", "Esc end sailing  Q quit")
+  io.remove("home")
+  io.save("home", "")
+  game.press("\x1b", "MISSED 12")
+  game.press("\r", july)
+  game.press("", "The logbook couldn't be saved.")
+
+  io.remove("home")
+  io.make_folders("home")
+  game.press("\r", "August: RMS Petrel")
+  game.press("\x1b", "MISSED 28")
+  game.press("\r", "Enter cast off")
+  if game.screen.frame(0).text().contains("couldn't be saved") { panic("it still isn't saved") }
+  game.quit()
+
+  var again = Game.start()
+  again.press("w\r", july)
+  again.press("", august)
+  again.quit()
+}
+
+fn main() {
+  io.make_folders("home")
+  play_a_passage()
+  play_a_season()
 }
