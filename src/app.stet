@@ -28,6 +28,40 @@ pub type App {
   rng: random.Rng,
 }
   claim every method { keeps_the_receipt(old @scene, @scene) }
+  // A season's sailing carries that season's next load, until it's over.
+  claim if @scene is :at_sea(trip) and trip.month is not none and not trip.is_over() {
+    @book.season.is_load(trip.mail.sacks)
+  }
+  claim if @scene is :at_sea(trip) { (trip.month is not none) == (@chosen is :season) }
+  claim every method { keeps_the_book(old self, self) }
+
+// Says that a season's sailing is counted as soon as it's no longer under way, however that came
+// about, and that nothing else changes the logbook but a fresh season after one that's over.
+spec fn keeps_the_book(before: App, after: App) -> Bool {
+  if is_sailing(before.scene) and not is_sailing(after.scene) {
+    after.book.season.sailed.size == before.book.season.sailed.size + 1 and after.saving is :due
+  } else if after.book != before.book {
+    before.chosen is :season
+      and before.book.season.is_over()
+      and after.book.season.sailed.is_empty()
+      and after.book.best == before.book.best
+      and after.saving is :due
+  } else {
+    after.saving is not :due or before.saving is :due
+  }
+}
+
+spec fn is_sailing(scene: Scene) -> Bool {
+  scene is :at_sea(trip) and trip.month is not none and not trip.is_over()
+}
+
+// Says that the season's last row has the numbers that are on this receipt.
+spec fn is_last_row(paper: Receipt, book: Logbook) -> Bool {
+  book.season.sailed.last() is some(row)
+    and row.delivered == paper.exchanged.size
+    and row.soaked == paper.soaked.size
+    and row.returned + row.waiting == paper.missed.size
+}
 
 // Says that the only way on from a passage that's over is to its own receipt.
 spec fn keeps_the_receipt(before: Scene, after: Scene) -> Bool {
@@ -82,6 +116,9 @@ pub fn App.cast_off(edit self) {
 
 // Ends a season's sailing that's still under way, counts it, and goes to its receipt.
 pub fn App.cut_sailing_short(edit self) {
+  claim not is_sailing(@scene)
+  claim if is_sailing(old @scene) { @scene is :finished(paper) and is_last_row(paper, @book) }
+
   :at_sea(trip) = @scene else return
   if trip.month is none or trip.is_over() { return }
   ended = trip.mail_if_ended()
@@ -113,6 +150,10 @@ pub fn App.give(edit self, order: Order) {
 }
 
 pub fn App.advance(edit self) {
+  claim if is_sailing(old @scene) and @scene is :at_sea(trip) and trip.receipt() is some(paper) {
+    is_last_row(paper, @book)
+  }
+
   if @is_paused { return }
   if edit @scene is :at_sea(trip) {
     was_over = trip.is_over()

@@ -13,9 +13,27 @@ pub type Logbook { pub readonly season: Season, pub readonly best: Count? }
 
 pub Logbook is Bytes { is_saved = true }
 
+// Whatever is saved can be opened again.
+claim every book: Logbook { bytes.try_decode<Logbook>(bytes.encode(book)) == book }
+
 pub fn Logbook.new() -> Logbook { Logbook { season: Season.new(), best: none } }
 
 pub fn Logbook.record(edit self, sacks: [Sack]) {
+  proved require @season.is_load(sacks), every sack in sacks { sack.place is not :air }
+
+  claim season.counted(old @season, @season, sacks)
+
+  // The best changes only when a season ends, and never goes down.
+  claim if not @season.is_over() { @best == old @best }
+  claim if @season.is_over() {
+    @best
+      == if old @best is some(most) and most > @season.delivered() {
+        most
+      } else {
+        @season.delivered()
+      }
+  }
+
   @season.record(sacks)
   if @season.is_over() { @best = max(@best else 0, @season.delivered()) }
 }
@@ -23,11 +41,15 @@ pub fn Logbook.record(edit self, sacks: [Sack]) {
 pub fn Logbook.start_season(edit self) {
   require @season.is_over()
 
+  claim @season.sailed.is_empty() and @best == old @best
+
   @season = Season.new()
 }
 
 // Returns a fresh logbook if there's no file.
 pub fn load(file: Path) -> Logbook fails io.Error | NotALogbook {
+  claim never uses files except [files.read]
+
   saved = io.read(file, max_file_bytes) catch io.Error { reason: :missing, .. } {
     return Logbook.new()
   }
@@ -44,6 +66,9 @@ pub NotALogbook is Shown {
 // Replaces the file all at once, and returns false if it can't. A signal that's stopping the game
 // doesn't cancel it.
 pub fn Logbook.save(self, file: Path) -> Bool {
+  claim before io.save(_, saved, durable) { bytes.spells(saved, self) and durable }
+  claim never uses files except [io.save]
+
   as_cleanup(() => io.save(file, bytes.encode(self))) catch _ { return false }
   true
 }

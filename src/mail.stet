@@ -28,8 +28,17 @@ pub const sack_count = 12
 pub fn new_sack(position: Size) -> Sack {
   require position < labels.size
 
+  claim is_at(result, position) and result.is_waiting() and result.late_from is none
+
   from: Vessel = if position % 2 == 0 { :launch } else { :ship }
   Sack { label: labels[position], from, place: :aboard(from) }
+}
+
+// Says that a sack has the label and the direction that go with this position.
+pub spec fn is_at(sack: Sack, position: Int) -> Bool {
+  0 <= position < 16
+    and sack.label == labels[position]
+    and (sack.from is :launch) == (position % 2 == 0)
 }
 
 pub fn new_sacks(count: Size) -> List<Sack> {

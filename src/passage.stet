@@ -62,6 +62,8 @@ pub fn Passage.new(mail_ship: Ship, seed: u64) -> Passage {
 }
 
 pub fn Passage.in_season(month: Month, take load: List<Sack>, seed: u64) -> Passage {
+  claim result.month == month and result.ship == month.ship and result.mail.sacks == old load
+
   Passage { ..Passage.new(month.ship, seed), month, mail: Mail.of(load) }
 }
 
@@ -107,7 +109,8 @@ pub fn Passage.receipt(self) -> Receipt? {
 
 // Where the sacks would be if the passage ended now. One that's in the air is allowed to land.
 pub fn Passage.mail_if_ended(self) -> Mail {
-  claim result.airborne is none
+  claim result.airborne is none and mail.follows(@mail.sacks, result.sacks)
+  claim every i, sack in @mail.sacks { sack.place is :air or result.sacks[i] == sack }
 
   var trip = copy self
   while trip.mail.airborne is not none {
