@@ -604,3 +604,13 @@ test "a single passage leaves a season's logbook as it is, however it ends" {
   _ = game.press("\x1bs\rq")
   expect game.session.has_quit() and Fs.changes_tried == changes
 }
+
+test "whatever is pressed, the file has the logbook that's on the screen" (keys: List<u8>) {
+  run_as_written()  // A save that was made to fail would rightly leave the file behind.
+  var game = on_season_page()
+  for key in keys {
+    _ = game.press(["\r", "\r", "\x1b", "\x1b", up, down, "p", " "][key % 8])
+    _ = game.wait(1)
+    expect logbook.load("book") == game.app.book
+  }
+}
