@@ -4,10 +4,11 @@ A game for the terminal. The mail ship passes the island at full speed, and you 
 meet it. Get through the bow wave, hold level with the hatch against the suction, and time twelve
 tosses to the rise and fall of the two decks. At the headland, a receipt lists the sacks that were
 exchanged, soaked and missed. A passage takes a little over a minute if you toss every sack as it
-comes, and the headland arrives after 108 to 156 seconds, depending on the ship.
+comes, and the headland arrives after 108 to 156 seconds, depending on the ship. Play single
+passages, or a season of six to win or lose the mail contract.
 
     stet build
-    tmp/main
+    tmp/main [--logbook FILE]
 
 It needs a terminal of at least 80 by 24, and looks best with 256 colors. A window much larger than
 480 by 135 may run slower than real time.
@@ -20,8 +21,8 @@ It needs a terminal of at least 80 by 24, and looks best with 256 colors. A wind
 | ↑ ↓ or W S | Rudder a notch toward the ship or away from it |
 | C | Center the rudder |
 | Space | Toss the next sack. Yours go up and theirs come down, by turns |
-| P, Q | Pause, quit |
-| Esc | Give up the passage, or once it's over, go straight to the receipt |
+| P, Q | Pause, quit. In a season, Q first ends the sailing, as Esc does |
+| Esc | Give up a single passage, or end a season's sailing. Once it's over, go straight to the receipt |
 
 The top picture is the view from above, with arrows where the water pushes and pulls. The lower one
 is the view from astern, where dots show how a sack would fly if it left now. On the gauges, ◆ is
@@ -32,6 +33,26 @@ your order, and the bar is how far the engine or the rudder has got.
 - Each arrow on the WATER gauge takes about one notch of rudder to hold.
 - Closer is easier, but the suction grows, and hitting the hull knocks a sack overboard.
 - Begin with the Petrel, where the mate shouts when it's a good moment to toss.
+
+## The season
+
+The harbor's fourth line opens the season's page, where Enter casts off and Esc goes back. There are
+six sailings, July to December: the Petrel twice, the Corinna twice and the Northern Star twice. A
+ship's first call brings twelve sacks, and her second sixteen, which is 84 in all.
+
+- An exchanged sack is delivered. A missed one waits for the next sailing, and goes first. If it's
+  missed twice, or is still waiting when the season ends, it's returned to sender.
+- Soaked and returned sacks are lost. The season ends after December, or after a sailing that brings
+  the lost to 15 or more, which loses the contract. Enter then starts a fresh one.
+- Your best is the most sacks delivered in any season that has ended.
+- There are no second tries. Esc or Q at sea ends the sailing: a sack in the air lands and counts, and
+  the waiting ones are missed.
+
+The logbook keeps the season and your best, in `.mailship` in your home folder, or in the file that
+`--logbook` names. It's saved as soon as a sailing is over. If the game is killed before that, even by
+Ctrl-C, that sailing is still to be sailed. If the file can't be read or isn't a logbook, the game
+names it, exits with 1 and leaves it alone. If a save fails, the page says so, and the next sailing
+tries again. With two games open, the last to save wins.
 
 ## What's proved
 
@@ -57,13 +78,15 @@ your order, and the bar is how far the engine or the rudder has got.
   The path is taken as straight within a step, and the crossing is proved to within rounding. That
   this matches the true curve and swell to 2 mm is only tested.
 - **A strike** throws the launch off, and spills the last of the island's waiting sacks, unless
-  another strike braced the crew in the last five seconds. Nothing but that and a toss moves a sack
-  that's on a vessel.
-- **The mail** is always the same twelve sacks, the island's and the ship's by turns, with at most one
-  in the air. One that's exchanged or soaked stays so. The receipt lists each sack once, under the
-  heading for where it is, and is never written with a sack in the air.
-- **The receipt's remark** is true of the numbers exchanged, soaked and missed, for every result.
-  That it's chosen from the lists on the page is only tested, though for every result too.
+  another strike braced the crew in the last five seconds, or Esc or Q has ended the sailing. Nothing
+  but that and a toss moves a sack that's on a vessel.
+- **The mail** of a single passage is twelve sacks, the island's and the ship's by turns. Any passage
+  keeps the sacks that it began with, with at most one in the air. One that's exchanged or soaked
+  stays so. The receipt lists each sack once, under the heading for where it is, and is never written
+  with a sack in the air. That the largest load fits on its page is only tested.
+- **The receipt's remark** is true of the numbers exchanged, soaked, missed and returned, for every
+  result. That it's chosen from the lists on the page is only tested, though for every result of a
+  single passage.
 - **The ship** goes on at every step, and so does the swell's clock. A passage is over exactly when no
   sack is in the air, and either the headland has come or no sack is waiting. No order moves a sack
   after the headland.
@@ -71,6 +94,19 @@ your order, and the bar is how far the engine or the rudder has got.
   launch's place, speed or orders, or the distance logged toward the headland. Short of quitting,
   the only way on from there is to its own receipt. That the receipt does come, after a second and a
   half or at Esc, is only tested.
+- **A season** counts every sack brought so far exactly once: delivered, soaked, returned or waiting.
+  A sailing carries the late sacks first, in their old order and directions, and then its twelve or
+  sixteen. Its row has the numbers of the sacks that it exchanged, soaked and missed. The season ends
+  exactly after December, or when soaked and twice-missed sacks bring the lost to 15. Until then, the
+  sacks that wait are just those missed for the first time, and after that none waits. The best
+  changes only when a season ends, to the greater of itself and that season's delivered.
+- **There are no second tries.** A season's sailing that stops being under way is counted at once, and
+  only once. Ending it early lands any sack in the air, and moves no other. That Esc and Q do end it,
+  and that the sack lands where it would at the headland, is only tested.
+- **The logbook** is changed only by such a sailing, or by a fresh season after one that's over, and
+  so never by a single passage. What's saved reads back as the same logbook, and a file that opens
+  has whole sailings whose numbers add up. The file is only ever read, or replaced whole. That it's
+  saved on time, and opens after a kill, a power cut or a failing disk, is only tested.
 - **The view from above** has no point that belongs both to the ship and to the launch or its wake,
   so neither is drawn over the other at any size. That the launch is then on the screen, whole, tilted
   as it sheers and touching the hull when it strikes, is only tested.
@@ -84,8 +120,10 @@ your order, and the bar is how far the engine or the rudder has got.
 The prover can't follow a sine, so it's only tested that the decks rise and fall, and at the rates
 that a sack takes from them. Tests also cover that a passage ends, the two seconds between sacks, which
 way each order moves the engine or the rudder, and the screens, the messages and the keys.
-That includes the pictures moving on after the end, while the gauges stand still.
+That includes the pictures moving on after the end, while the gauges stand still. It also includes the
+season's page, and which ship calls in each month.
 
 That the game can be won is tested by a scripted coxswain, who has only the player's orders. It
 exchanges every sack with every ship on generated swells, by tossing up to 0.4 seconds after the mate
-would call, without steering in between. It soaks many if it tosses blind.
+would call, without steering in between. It delivers all of each month's new mail in the same way, and
+all 84 sacks of a season. It soaks many if it tosses blind.
