@@ -104,9 +104,9 @@ tries again. With two games open, the last to save wins.
   only once. Ending it early lands any sack in the air, and moves no other. That Esc and Q do end it,
   and that the sack lands where it would at the headland, is only tested.
 - **The logbook** is changed only by such a sailing, or by a fresh season after one that's over, and
-  so never by a single passage. What's saved reads back as the same logbook, and a file that opens
-  has whole sailings whose numbers add up. The file is only ever read, or replaced whole. That it's
-  saved on time, and opens after a kill, a power cut or a failing disk, is only tested.
+  so never by a single passage. What's saved reads back as the same logbook, and each file is checked as
+  it's read, for whole sailings whose numbers add up. The file is only ever read, or replaced whole.
+  That it's saved on time, and opens after a kill, a power cut or a failing disk, is only tested.
 - **The view from above** has no point that belongs both to the ship and to the launch or its wake,
   so neither is drawn over the other at any size. That the launch is then on the screen, whole, tilted
   as it sheers and touching the hull when it strikes, is only tested.

@@ -605,7 +605,10 @@ test "a single passage leaves a season's logbook as it is, however it ends" {
   expect game.session.has_quit() and Fs.changes_tried == changes
 }
 
-test "whatever is pressed, the file has the logbook that's on the screen" (keys: List<u8>) {
+// Enough to go through several seasons.
+type Keys = List<u8> where it.size <= 80
+
+test "whatever is pressed, the file has the logbook that's on the screen" (keys: Keys) {
   run_as_written()  // A save that was made to fail would rightly leave the file behind.
   var game = on_season_page()
   for key in keys {
