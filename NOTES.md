@@ -1,11 +1,12 @@
 # Notes
 
 ## Open questions
-- **Should a strike spill a sack after Esc or Q in a season?** At the headland it can, while the last
-  sack is in the air. But the ticket says that the waiting sacks are missed, and the player can no
-  longer steer, so for now it spills nothing.
-- **Should starting a fresh season be saved at once?** The ticket only names the end of a sailing. For
-  now it's saved too, so that the next start shows the page that was left.
+- **Should R work in a season?** The ticket asks for it at sea and on the receipt, and doesn't mention
+  the season, where rule 16 allows no second tries. So there R does nothing, and the lines of keys
+  don't offer it.
+- **Should R skip the receipt of a passage that's over?** The ticket says that it works at any moment,
+  but rule 13 promises that receipt. So in the second and a half after the end, R shows the receipt
+  at once, and another R starts again.
 
 ## Rules that must always hold
 1. **The water is fair.** The bow pushes me away and the stern sucks me in. How hard depends only on
@@ -35,6 +36,8 @@
 16. **There are no second tries in a season.** Esc and Q count the sailing, and only killing the game
     before it's over leaves it still to be sailed.
 17. **Single passages never change the logbook,** and a file that isn't a logbook is left alone.
+18. **Nothing from a dropped try carries over into the next.**
+19. **After R, the same keys at the same moments give the same passage.**
 
 ## Other rules
 - The headland is 1,000 m from the meeting. A passage ends sooner if no sack is left to toss.
@@ -44,7 +47,8 @@
 - Esc after the end shows the receipt at once, even in a pause. Before the end it gives up a single
   passage, and a passage hasn't ended while a sack is in the air.
 - Esc or Q before the end of a season's sailing plays out any sack in the air at once, with the orders
-  as they stand. The line of keys says "Esc end sailing" until the end, and then "Esc receipt".
+  as they stand, and a strike then spills nothing. The line of keys says "Esc end sailing" until the
+  end, and then "Esc receipt".
 - With no sack exchanged and one to four soaked, the remark is "Nothing got through, and some of it
   got wet." Five or more soaked always get the remark about the fish.
 - "Every sack across" needs the whole load, and "Smartly done" at least three quarters of it. "The
@@ -63,7 +67,8 @@
 - The launch stays on the starboard side, between the line of the ship's side and the shoals 13 m
   out. Reaching the shoals, or that line ahead or astern of the hull, costs nothing.
 - The wash also shoves the launch ahead at the bow, and drags it aft at the stern.
-- Each passage has a new swell, which only moves the decks up and down. Nothing else is random.
+- Each casting off brings a new swell, and R keeps it. The swell only moves the decks up and down,
+  and nothing else is random.
 - A sack is caught or lost by where its middle crosses the hatch or the deck. One that hits the
   launch's side is soaked, however near the deck it is.
 - The mate calls only when a toss at any moment in the next 0.4 seconds would cross. He supposes that
@@ -72,7 +77,8 @@
   the ship's side is drawn along that line, so a launch against the hull is seen whole, touching it.
 - The view from astern is scaled by the window alone, so it doesn't zoom or slide as the launch
   moves. A wide window adds sea to starboard, and a tall one adds equally above and below.
-- A passage waits while the terminal is too small. Giving up a single passage writes no receipt.
+- A passage waits while the terminal is too small. Giving up a single passage, or dropping it with R,
+  writes no receipt.
 - The harbor's list goes around, so ↑ from the Petrel is "The season".
 - A ship's second call adds Wool (up), Lamp oil (down), Lace (up) and Almanacs (down) to the twelve.
 - Late sacks go first, in their old order and their own directions, so two in a row may go one way.
