@@ -26,6 +26,8 @@ pub type App {
   pub readonly saving: Saving = :done,
   // Gives each passage a swell of its own.
   rng: random.Rng,
+  // The seed of the latest swell, so that the same sea can be tried again.
+  swell_seed: u64 = 0,
 }
   claim every method { keeps_the_receipt(old @scene, @scene) }
   // A season's sailing carries that season's next load, until it's over.
@@ -103,11 +105,25 @@ pub fn App.go_ahead(edit self) {
 pub fn App.cast_off(edit self) {
   require @scene is not :at_sea(_)
 
+  @swell_seed = @rng.next()
+  @start_passage()
+}
+
+// Starts a single passage again with the same ship and swell, from the sea or from its receipt.
+// One that's over goes to its receipt first, and a season has no second tries.
+pub fn App.try_again(edit self) {
+  require @scene is :at_sea(_) | :finished(_)
+
+  if @chosen is :season { return }
+  if @scene is :at_sea(trip) and trip.is_over() { @leave_scene() } else { @start_passage() }
+}
+
+fn App.start_passage(edit self) {
   @scene = :at_sea(match @chosen {
-    :single(mail_ship) => Passage.new(mail_ship, @rng.next())
+    :single(mail_ship) => Passage.new(mail_ship, @swell_seed)
     :season => {
       month = @book.season.next_month() else panic("the season is over")
-      Passage.in_season(month, @book.season.load(), @rng.next())
+      Passage.in_season(month, @book.season.load(), @swell_seed)
     }
   })
 

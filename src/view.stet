@@ -58,7 +58,10 @@ fn handle_input(edit app: App) {
     }
     :at_sea(_) => handle_sea(edit app)
     // Space isn't used here, since a toss that came a moment too late would dismiss the receipt.
-    :finished(_) => if ui.is_pressed(:enter) or ui.is_pressed(:escape) { app.leave_scene() }
+    :finished(_) => {
+      if is_letter_pressed('r') { app.try_again() }
+      if ui.is_pressed(:enter) or ui.is_pressed(:escape) { app.leave_scene() }
+    }
   }
 }
 
@@ -77,6 +80,7 @@ fn handle_sea(edit app: App) {
   if is_letter_pressed('c') { app.give(:center_rudder) }
   if ui.is_pressed(:char(' ')) { app.give(:toss) }
   if is_letter_pressed('p') { app.toggle_pause() }
+  if is_letter_pressed('r') { app.try_again() }
   if ui.is_pressed(:escape) { app.leave_scene() }
 
   period = Duration.from_float_seconds(motion.seconds(steps_a_frame)) else panic("it's a constant")

@@ -535,9 +535,8 @@ test "the mail isn't said to keep after December" {
   expect words_of(game.press("\r\x1b")).has("The passengers waved.")
 }
 
-// Exchanges three of July's sacks, and calls the Medicines down as the mate shouts.
-fn medicines_in_air() -> Game {
-  var game = on_season_page()
+// Casts off, exchanges three sacks, and calls the Medicines down as the mate shouts.
+fn medicines_in_air(take game: Game) -> Game {
   _ = game.press("\r")
   game.toss(3, trip => mate.is_good_moment(trip))
   while not mate.is_good_moment(game.trip()) { game.hold_station(3.5) }
@@ -548,7 +547,7 @@ fn medicines_in_air() -> Game {
 }
 
 test "Esc lets a sack in the air land and count, even in a pause" {
-  var game = medicines_in_air()
+  var game = medicines_in_air(on_season_page())
   expect game.press(each("", "p")).lines()[23].ends_with("Esc end sailing  Q quit")
   expect words_of(game.press("\x1b")).has("EXCHANGED 4 SOAKED 0 MISSED 8")
   expect words_of(game.press("\r")).has("July Petrel 4 0 0 8")
@@ -556,7 +555,7 @@ test "Esc lets a sack in the air land and count, even in a pause" {
 }
 
 test "Q counts a sailing as Esc does, even in a pause or a window that's too small" {
-  var game = medicines_in_air(), by_escape = copy game
+  var game = medicines_in_air(on_season_page()), by_escape = copy game
   by_escape.app.leave_scene()
   _ = game.press(each("", "p"))
   game.session.resize(each((80, 24), (40, 10)))
@@ -612,8 +611,146 @@ test "whatever is pressed, the file has the logbook that's on the screen" (keys:
   run_as_written()  // A save that was made to fail would rightly leave the file behind.
   var game = on_season_page()
   for key in keys {
-    _ = game.press(["\r", "\r", "\x1b", "\x1b", up, down, "p", " "][key % 8])
+    _ = game.press(["\r", "\r", "\x1b", "\x1b", up, down, "p", " ", "r"][key % 9])
     _ = game.wait(1)
     expect logbook.load("book") == game.app.book
   }
+}
+
+// Presses ↑ six times at once, and stops as the launch first strikes the hull.
+fn Game.ram(edit self) -> Text {
+  _ = @press(up.repeat(6))
+  while @trip().news().is_empty() { @app.advance() }
+  @press("")
+}
+
+test "R after a strike puts everything back, and the same keys strike at the same moment" {
+  var game = at_sea()
+  strike = game.ram()
+  moment = game.trip().seconds()
+  expect message(strike) == "Crunch! You hit the hull. Tax returns knocked overboard."
+  expect (moment - 15.5).abs() < 0.5
+
+  screen = game.press("r")
+  expect message(screen) == "Get level with the hatch, and match the ship's speed."
+  for reading in [
+    "headland 1000 m",
+    " 7.8 kn",
+    "↑in ······◆······ out↓",
+    "HATCH  64.0 m astern",
+    "GAP    8.0 m",
+    "OURS   ■ ■ ■ ■ ■ ■",
+    "THEIRS ■ ■ ■ ■ ■ ■",
+  ] {
+    expect screen.contains(reading)
+  }
+
+  expect game.ram() == strike and game.trip().seconds() == moment
+  expect game.run_out().has("EXCHANGED 0 SOAKED 5 MISSED 7")
+}
+
+test "R with a sack in the air drops that sack too" {
+  var game = medicines_in_air(Game {})
+  expect game.press("r") == at_sea().press("")
+  while not game.trip().is_over() {
+    expect game.trip().mail.airborne is none and game.trip().news().is_empty()
+    game.app.advance()
+  }
+
+  receipt = game.run_out()
+  expect receipt[4] == "EXCHANGED 0 SOAKED 0 MISSED 12" and receipt[6] == "↑ Letters"
+}
+
+test "R leaves no splash behind" {
+  var game = at_sea()
+  game.toss(1, trip => would_splash(trip))
+  expect game.wait(8).contains("Splash!")
+  _ = game.press("r")
+  expect game.frame().runs() == at_sea().frame().runs()
+}
+
+// What's shown in each of the next frames, with its colors.
+fn Game.film(edit self, frames: Int) -> List<List<List<tui.Run>>> {
+  List.filled_by(frames, _ => {
+    @session.advance(40ms)
+    @frame().runs()
+  })
+}
+
+test "R in a pause shows the same sea as often as I like, and the harbor brings another" {
+  var game = Game {}
+  _ = game.press("s\r")
+  first = game.film(250)
+  expect not game.press("pr").contains("Paused") and game.film(250) == first
+  _ = game.press("R")
+  expect game.film(250) == first
+
+  expect game.press("\x1b\r").contains("RMS Corinna")
+  second = game.film(50)
+  expect second != first[..50]
+  _ = game.press("r")
+  expect game.film(50) == second
+}
+
+test "R on the receipt starts that passage again, and the same keys give the same receipt" {
+  var game = Game {}
+  _ = game.press("ss\r")
+  start = game.trip()
+
+  // Tossing blind leaves the result to the swell.
+  game.toss(12, _ => true)
+  ending = game.trip()
+  receipt = game.run_out()
+  expect 0 < ending.mail.sacks.count(sack => sack.place is :water) < 12
+
+  expect game.press(each("r", "R")).contains("RMS Northern Star, 18.0 knots")
+  expect game.trip() == start and game.trip().mail.sacks.count(sack => sack.is_waiting()) == 12
+  game.toss(12, _ => true)
+  expect game.trip() == ending and game.run_out() == receipt
+  expect game.press("\r").contains("> RMS Northern Star") and not Fs.files.has("book")
+}
+
+test "R after the end shows the receipt at once, even in a pause, and another R starts again" {
+  var game = at_headland()
+  _ = game.wait(10)
+  _ = game.press(each("", "p"))
+  expect game.press("r").contains("EXCHANGED 0             SOAKED 0                MISSED 12")
+  expect game.press("r").contains("headland 1000 m")
+  expect game.wait(25).contains("headland  991 m")
+}
+
+test "R does nothing in the harbor, or while the terminal is too small" {
+  var game = Game {}
+  expect game.press("rR") == Game {}.press("")
+  _ = game.press("\r")
+  expect game.trip() == at_sea().trip()
+  screen = game.wait(125)
+  game.session.resize((60, 20))
+  expect game.press("r").contains("at least 80 by 24")
+  game.session.resize((80, 24))
+  expect game.press("") == screen
+  _ = game.wait(25)
+  expect game.trip().seconds() == 6.0
+
+  // Nor does it in the harbor once there's a passage that it could repeat.
+  harbor = game.press("\x1b")
+  expect game.press("r") == harbor
+}
+
+fn Game.ignores_r(edit self) -> Bool {
+  before = @app
+  screen = @press("")
+  @press("rR") == screen and @app.scene == before.scene and @app.book == before.book
+}
+
+test "R gives no second try anywhere in a season" {
+  expect on_season_page().ignores_r()
+  var game = medicines_in_air(on_season_page())
+  expect game.ignores_r()
+  expect game.press("p").contains("Paused") and game.ignores_r()
+  _ = game.press("p")
+  while not game.trip().is_over() { game.hold_station(3.5) }
+  expect game.ignores_r()
+  expect game.run_out().has("EXCHANGED 4 SOAKED 0 MISSED 8") and game.ignores_r()
+  expect words_of(game.press("\r")).has("July Petrel 4 0 0 8") and game.ignores_r()
 }
