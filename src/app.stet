@@ -24,6 +24,8 @@ pub type App {
   pub readonly is_paused: Bool = false,
   pub readonly book: Logbook,
   pub readonly saving: Saving = :done,
+  // How many times a passage has been started, or started again.
+  pub readonly tries: Size = 0,
   // Gives each passage a swell of its own.
   rng: random.Rng,
   // The seed of the latest swell, so that the same sea can be tried again.
@@ -128,6 +130,7 @@ fn App.start_passage(edit self) {
   })
 
   @is_paused = false
+  @tries += 1
 }
 
 // Ends a season's sailing that's still under way, counts it, and goes to its receipt.

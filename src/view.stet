@@ -84,7 +84,9 @@ fn handle_sea(edit app: App) {
   if ui.is_pressed(:escape) { app.leave_scene() }
 
   period = Duration.from_float_seconds(motion.seconds(steps_a_frame)) else panic("it's a constant")
-  if ui.every("frame", period) {
+
+  // Each try has a timer of its own, so that its frames fall at the same moments after its start.
+  if ui.every("frame of try {app.tries}", period) {
     for _ in 0..steps_a_frame { app.advance() }
   }
 }

@@ -754,3 +754,51 @@ test "R gives no second try anywhere in a season" {
   expect game.run_out().has("EXCHANGED 4 SOAKED 0 MISSED 8") and game.ignores_r()
   expect words_of(game.press("\r")).has("July Petrel 4 0 0 8") and game.ignores_r()
 }
+
+test "the first frame comes a whole frame after R, however the dropped try was timed" {
+  var game = at_sea()
+  _ = game.wait(3)
+  game.session.advance(Duration.from_ms(each(0, 1, 25, 39, 40)))
+  _ = game.press("r")
+  game.session.advance(39ms)
+  _ = game.frame()
+  expect game.trip().steps == 0
+  game.session.advance(1ms)
+  _ = game.frame()
+  expect game.trip().steps == 2
+}
+
+// A key, and how many milliseconds pass before it.
+data Stroke { delay: Delay, key: u8 }
+type Delay = Int where 0 <= it <= 100
+type Strokes = List<Stroke> where it.size <= 12
+
+// Plays the keys on a clock that's finer than the frames, and returns the passage after each.
+fn Game.play(edit self, strokes: [Stroke]) -> List<(Passage, Bool)> {
+  strokes.map(stroke => {
+    var left_ms = Int(stroke.delay)
+    while left_ms > 0 {
+      nap = min(left_ms, @session.next_timeout()?.ms() else left_ms)
+      @session.advance(Duration.from_ms(nap))
+      _ = @frame()
+      left_ms -= nap
+    }
+
+    _ = @press([up, down, right, left, "c", " ", "p"][stroke.key % 7])
+    (@trip(), @app.is_paused)
+  })
+}
+
+test "whatever the dropped try was, the same keys at the same moments give the same passage" (
+  seed: u64,
+  line: u8,
+  dropped: Strokes,
+  strokes: Strokes,
+) {
+  var game = Game { app: App.new(seed) }
+  _ = game.press("{down.repeat(line % 3)}\r")
+  var first_try = copy game
+  _ = game.play(dropped)
+  _ = game.press("r")
+  expect game.play(strokes) == first_try.play(strokes)
+}
