@@ -35,7 +35,7 @@ pub fn draw(edit frame: Frame, mail_ship: Ship, receipt: Receipt, sailing: Saili
   )
   frame.put(left, top + 19, words, Style { italic: true })
 
-  onward = if sailing is none { "back to the harbor" } else { "on to the season" }
+  onward = if sailing is none { "back to the harbor   R again" } else { "on to the season" }
   frame.put(left, top + 21, "Enter {onward}   Q quit", Style { dim: true })
 }
 

@@ -26,14 +26,11 @@ pub fn draw(edit frame: Frame, trip: Passage, is_paused: Bool) {
 }
 
 fn keys(trip: Passage) -> Text {
-  escape = if trip.month is none {
-    "give up"
-  } else if trip.is_over() {
-    "receipt"
-  } else {
-    "end sailing"
+  if trip.month is none {
+    return "←→ engine  ↑↓ rudder  C center  Space toss  P pause  R again  Esc leave  Q quit"
   }
 
+  escape = if trip.is_over() { "receipt" } else { "end sailing" }
   "←→ engine  ↑↓ rudder  C center it  Space toss  P pause  Esc {escape}  Q quit"
 }
 

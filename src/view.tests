@@ -401,7 +401,7 @@ test "the season's page starts with nothing sailed, and single passages leave it
   expect page.contains("Lose 15, and you lose the contract.")
   expect game.press("\x1b").contains("> The season")
   _ = game.press("s\r")
-  expect game.run_out().has("Enter back to the harbor Q quit")
+  expect game.run_out().has("Enter back to the harbor R again Q quit")
   expect game.press("\r\r\x1b").contains("> RMS Petrel")
   expect game.press("w\r") == page and not Fs.files.has("book")
 }
@@ -701,6 +701,7 @@ test "R on the receipt starts that passage again, and the same keys give the sam
   game.toss(12, _ => true)
   ending = game.trip()
   receipt = game.run_out()
+  expect receipt.has("Enter back to the harbor R again Q quit")
   expect 0 < ending.mail.sacks.count(sack => sack.place is :water) < 12
 
   expect game.press(each("r", "R")).contains("RMS Northern Star, 18.0 knots")
@@ -737,10 +738,19 @@ test "R does nothing in the harbor, or while the terminal is too small" {
   expect game.press("r") == harbor
 }
 
+test "the line of keys at sea names R with all the others, and none is cut off" {
+  expect at_sea().press(each("", "p")).lines()[23]
+    == " ←→ engine  ↑↓ rudder  C center  Space toss  P pause  R again  Esc leave  Q quit"
+}
+
+// Says that the screen doesn't offer R, and that pressing it changes nothing.
 fn Game.ignores_r(edit self) -> Bool {
   before = @app
   screen = @press("")
-  @press("rR") == screen and @app.scene == before.scene and @app.book == before.book
+  not screen.contains("R again")
+    and @press("rR") == screen
+    and @app.scene == before.scene
+    and @app.book == before.book
 }
 
 test "R gives no second try anywhere in a season" {

@@ -1,7 +1,7 @@
 // Types into the built program, PROGRAM, on a terminal of its own, and checks what it draws.
 //
-// It casts off, gives an order and waits for the bow wave, and then keeps a logbook on a real disk.
-// src/view.tests covers whole screens.
+// It casts off, gives an order, waits for the bow wave and tries again, and then keeps a logbook on
+// a real disk. src/view.tests covers whole screens.
 import exec
 import io
 import net
@@ -58,6 +58,9 @@ fn play_a_passage() {
   game.press("\rdd", "10.1 kn")
   game.press("", "m opening ↓")
   game.press("p", "Paused")
+  game.press("R", "7.8 kn")
+  game.press("", "R again  Esc leave  Q quit")
+  game.press("", "m opening ↓")
   game.quit()
   if io.exists("home/.mailship") { panic("a single passage wrote the logbook") }
 }
