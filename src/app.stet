@@ -38,6 +38,21 @@ pub type App {
   }
   claim if @scene is :at_sea(trip) { (trip.month is not none) == (@chosen is :season) }
   claim every method { keeps_the_book(old self, self) }
+  claim every method { never_rewinds_a_sailing(old @scene, @scene) }
+  // The ship and the swell that R brings back are those of the last casting off.
+  claim every method {
+    if old @scene is :at_sea(_) | :finished(_) {
+      @chosen == old @chosen and @swell_seed == old @swell_seed
+    }
+  }
+
+// Says that a season's sailing gets no time back, and no sack that was exchanged or soaked.
+spec fn never_rewinds_a_sailing(before: Scene, after: Scene) -> Bool {
+  :at_sea(trip) = before else return true
+  :at_sea(later) = after else return true
+  trip.month is none
+    or (later.steps >= trip.steps and mail.follows(trip.mail.sacks, later.mail.sacks))
+}
 
 // Says that a season's sailing is counted as soon as it's no longer under way, however that came
 // about, and that nothing else changes the logbook but a fresh season after one that's over.
@@ -105,7 +120,11 @@ pub fn App.go_ahead(edit self) {
 }
 
 pub fn App.cast_off(edit self) {
-  require @scene is not :at_sea(_)
+  require @scene is :harbor | :season_page
+
+  claim if @chosen is :single(mail_ship) {
+    identical(@scene, :at_sea(Passage.new(mail_ship, @swell_seed))) and not @is_paused
+  }
 
   @swell_seed = @rng.next()
   @start_passage()
@@ -116,11 +135,26 @@ pub fn App.cast_off(edit self) {
 pub fn App.try_again(edit self) {
   require @scene is :at_sea(_) | :finished(_)
 
+  spec was_over = old @scene is :at_sea(trip) and trip.is_over()
+  claim if @chosen is :season { identical(self, old self) }
+  claim if @chosen is :single(_) and was_over { @scene is :finished(_) }
+
+  // It's the passage that casting off began, so nothing of the dropped try is left in it.
+  claim if @chosen is :single(mail_ship) and not was_over {
+    identical(@scene, :at_sea(Passage.new(mail_ship, @swell_seed))) and not @is_paused
+  }
+
+  // The dropped try counts for nothing, and doesn't change the swells that are still to come.
+  claim @book == old @book and @saving == old @saving and identical(@rng, old @rng)
+
   if @chosen is :season { return }
   if @scene is :at_sea(trip) and trip.is_over() { @leave_scene() } else { @start_passage() }
 }
 
 fn App.start_passage(edit self) {
+  // Only a single passage that's still under way may be dropped.
+  proved require if @scene is :at_sea(trip) { trip.month is none and not trip.is_over() }
+
   @scene = :at_sea(match @chosen {
     :single(mail_ship) => Passage.new(mail_ship, @swell_seed)
     :season => {
@@ -202,5 +236,6 @@ test "the end of each passage stays in view for a moment before the receipt" {
     expect app.scene is :at_sea(_)
     app.advance()
     expect app.scene is :finished(_)
+    app.leave_scene()
   }
 }
