@@ -21,6 +21,7 @@ It needs a terminal of at least 80 by 24, and looks best with 256 colors. A wind
 | ↑ ↓ or W S | Rudder a notch toward the ship or away from it |
 | C | Center the rudder |
 | Space | Toss the next sack. Yours go up and theirs come down, by turns |
+| R | Try a single passage again, with the same ship and swell. It works on the receipt too |
 | P, Q | Pause, quit. In a season, Q first ends the sailing, as Esc does |
 | Esc | Give up a single passage, or end a season's sailing. Once it's over, go straight to the receipt |
 
@@ -33,6 +34,8 @@ your order, and the bar is how far the engine or the rudder has got.
 - Each arrow on the WATER gauge takes about one notch of rudder to hold.
 - Closer is easier, but the suction grows, and hitting the hull knocks a sack overboard.
 - Begin with the Petrel, where the mate shouts when it's a good moment to toss.
+- To practice a toss, press R, as often as you like. The dropped try counts for nothing. If the passage
+  has just ended, R shows its receipt first. Casting off from the harbor brings a new swell.
 
 ## The season
 
@@ -46,7 +49,7 @@ ship's first call brings twelve sacks, and her second sixteen, which is 84 in al
   the lost to 15 or more, which loses the contract. Enter then starts a fresh one.
 - Your best is the most sacks delivered in any season that has ended.
 - There are no second tries. Esc or Q at sea ends the sailing: a sack in the air lands and counts, and
-  the waiting ones are missed.
+  the waiting ones are missed. R does nothing, at sea or on the receipt.
 
 The logbook keeps the season and your best, in `.mailship` in your home folder, or in the file that
 `--logbook` names. It's saved as soon as a sailing is over. If the game is killed before that, even by
@@ -94,6 +97,11 @@ tries again. With two games open, the last to save wins.
   launch's place, speed or orders, or the distance logged toward the headland. Short of quitting,
   the only way on from there is to its own receipt. That the receipt does come, after a second and a
   half or at Esc, is only tested.
+- **Trying again** replaces a single passage that's under way, or its receipt, with exactly the passage
+  that cast off: the same ship, swell, launch, orders and sacks, with no message and no pause. It
+  changes neither the logbook nor the swells still to come. From a passage that's over, it goes to the
+  receipt. That R does this, that the same keys at the same moments then give the same passage, and
+  that the harbor brings a different swell, is only tested.
 - **A season** counts every sack brought so far exactly once: delivered, soaked, returned or waiting.
   A sailing carries the late sacks first, in their old order and directions, and then its twelve or
   sixteen. Its row has the numbers of the sacks that it exchanged, soaked and missed. The season ends
@@ -101,8 +109,10 @@ tries again. With two games open, the last to save wins.
   sacks that wait are just those missed for the first time, and after that none waits. The best
   changes only when a season ends, to the greater of itself and that season's delivered.
 - **There are no second tries.** A season's sailing that stops being under way is counted at once, and
-  only once. Ending it early lands any sack in the air, and moves no other. That Esc and Q do end it,
-  and that the sack lands where it would at the headland, is only tested.
+  only once. It never gets back any time, or a sack that was exchanged or soaked, and trying again
+  changes nothing in it or on its receipt. Ending it early lands any sack in the air, and moves no
+  other. That Esc and Q do end it, and that the sack lands where it would at the headland, is only
+  tested.
 - **The logbook** is changed only by such a sailing, or by a fresh season after one that's over, and
   so never by a single passage. What's saved reads back as the same logbook, and each file is checked as
   it's read, for whole sailings whose numbers add up. The file is only ever read, or replaced whole.
