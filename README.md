@@ -59,71 +59,69 @@ tries again. With two games open, the last to save wins.
 
 ## What's proved
 
-- **The wash** is a function of position and the ship's speed alone. From 10 m forward of midships to
-  the bow it pushes away, and from 10 m aft to the stern it pulls in. There it's stronger if you're
-  10 cm nearer, or the ship is 0.1 m/s faster. Far ahead or astern, there's none.
-- **The launch** is moved at each step until the passage is over, by the wash at its own position
-  beside this ship, by its engine and rudder and by the water's drag. Only the hull, the ship's track
-  and the shoals stop it. It's never inside the hull.
-- **The engine and the rudder** don't move when an order is given. In each step, which is a fiftieth
-  of a second, they move toward it, by at most a sixteenth of a notch.
+The proofs are about the game's rules, which advance in steps of a fiftieth of a second. That each key
+does its job, that the steps keep time, and that the screen shows what the rules decided, is only
+tested. Distances and speeds are proved to within rounding.
+
+- **The wash** depends only on the launch's position and the ship's speed. From 10 m forward of
+  midships to the bow it pushes away, and from 10 m aft to the stern it pulls in. There it's stronger
+  if you're 10 cm nearer, or the ship is 0.1 m/s faster. Far ahead or astern, there's none.
+- **The launch** is moved by the wash where it is, by its engine and rudder, and by the water's drag,
+  until the passage is over. Only the hull, the ship's track and the shoals stop it. It's never inside
+  the hull.
+- **The engine and the rudder** never jump. They move toward your order by at most a sixteenth of a
+  notch in each step.
 - **Full rudder** at the ship's speed pushes harder than the suction, anywhere beside any ship. That
   the launch then gets clear is only tested.
 - **A toss** is allowed exactly when the launch is in reach and a sack is ready, before the headland.
   The sack starts a meter above the thrower's deck, takes all of that deck's motion and none of the
-  other's, and falls freely unless it hits the plating. Those figures are proved to within rounding,
-  up to 100 m and 100 m/s. That the swing is aimed at the other deck is only tested.
-- **A landing** is judged where the sack's path crosses the ship's side or the level of the launch's
-  deck, by the decks of that moment. A sack enters the ship exactly when that's within the hatch,
-  lands in the launch exactly when it comes down within the deck, however fast it falls, and is
-  otherwise soaked when it reaches the sea. It never gets in through the launch's side, and it's
-  recorded where it ended. A passage keeps the swell that it began with, so there's no luck in it.
-  The path is taken as straight within a step, and the crossing is proved to within rounding. That
-  this matches the true curve and swell to 2 mm is only tested.
-- **A strike** throws the launch off, and spills the last of the island's waiting sacks, unless
-  another strike braced the crew in the last five seconds, or Esc or Q has ended the sailing. Nothing
-  but that and a toss moves a sack that's on a vessel.
+  other's, and falls freely unless it hits the plating. That it's aimed at the other deck is only
+  tested.
+- **A landing** has no luck in it. It goes by where the decks are when the sack arrives. The sack
+  enters the ship exactly when it passes through the hatch, and lands in the launch exactly when it
+  comes down on the deck, never through the side. Otherwise it's soaked when it reaches the sea. The
+  proof takes the sack's path as straight within each step. That this is within 2 mm of the true curve
+  is only tested.
+- **A strike** throws the launch off, and spills the last of the island's waiting sacks. No more is
+  spilled for five seconds, or once Esc or Q has ended the sailing. Only a strike or a toss moves a
+  sack that's on a vessel. The proof takes the ship's side as straight to the very stern, though the
+  picture rounds it off.
 - **The mail** of a single passage is twelve sacks, the island's and the ship's by turns. Any passage
   keeps the sacks that it began with, with at most one in the air. One that's exchanged or soaked
-  stays so. The receipt lists each sack once, under the heading for where it is, and is never written
-  with a sack in the air. That the largest load fits on its page is only tested.
+  stays so. The receipt counts each sack once, by where it is, and is never written with a sack in the
+  air.
 - **The receipt's remark** is true of the numbers exchanged, soaked, missed and returned, for every
-  result. That it's chosen from the lists on the page is only tested, though for every result of a
-  single passage.
-- **The ship** goes on at every step, and so does the swell's clock. A passage is over exactly when no
-  sack is in the air, and either the headland has come or no sack is waiting. No order moves a sack
-  after the headland.
-- **A passage that's over** stays so. No order and no step then changes a sack, the receipt, the
-  launch's place, speed or orders, or the distance logged toward the headland. Short of quitting,
-  the only way on from there is to its own receipt. That the receipt does come, after a second and a
-  half or at Esc, is only tested.
-- **Trying again** replaces a single passage that's under way, or its receipt, with exactly the passage
-  that cast off: the same ship, swell, launch, orders and sacks, with no message and no pause. It
-  changes neither the logbook nor the swells still to come. From a passage that's over, it goes to the
-  receipt. That R does this, that the same keys at the same moments then give the same passage, and
-  that the harbor brings a different swell, is only tested.
+  result. That those are the numbers on the page is only tested.
+- **The ship** never waits, and nor does the swell. A passage is over exactly when no sack is in the
+  air, and either the headland has come or no sack is waiting. Nothing is thrown after the headland.
+- **A passage that's over** stays so. Nothing then changes a sack, the receipt, the launch or the
+  distance to the headland. Unless you quit, the only way on is to its own receipt. That the receipt
+  does come is only tested.
+- **Trying again** brings back exactly the single passage that cast off, unpaused, with the same ship,
+  swell, launch, orders and sacks. It changes neither the logbook nor the swells still to come. If the
+  passage has just ended, it shows the receipt instead. That the same keys at the same moments then
+  give the same passage, and that the harbor brings a different swell, is only tested.
 - **A season** counts every sack brought so far exactly once: delivered, soaked, returned or waiting.
   A sailing carries the late sacks first, in their old order and directions, and then its twelve or
-  sixteen. Its row has the numbers of the sacks that it exchanged, soaked and missed. The season ends
-  exactly after December, or when soaked and twice-missed sacks bring the lost to 15. Until then, the
-  sacks that wait are just those missed for the first time, and after that none waits. The best
-  changes only when a season ends, to the greater of itself and that season's delivered.
-- **There are no second tries.** A season's sailing that stops being under way is counted at once, and
-  only once. It never gets back any time, or a sack that was exchanged or soaked, and trying again
-  changes nothing in it or on its receipt. Ending it early lands any sack in the air, and moves no
-  other. That Esc and Q do end it, and that the sack lands where it would at the headland, is only
-  tested.
-- **The logbook** is changed only by such a sailing, or by a fresh season after one that's over, and
-  so never by a single passage. What's saved reads back as the same logbook, and each file is checked as
-  it's read, for whole sailings whose numbers add up. The file is only ever read, or replaced whole.
-  That it's saved on time, and opens after a kill, a power cut or a failing disk, is only tested.
-- **The view from above** has no point that belongs both to the ship and to the launch or its wake,
-  so neither is drawn over the other at any size. That the launch is then on the screen, whole, tilted
-  as it sheers and touching the hull when it strikes, is only tested.
-- **The view from astern,** at any size, takes in the water from the hatch to the launch's far side
-  whenever a toss is allowed, and isn't stretched. On any swell, its height takes in the whole hatch,
-  the launch from its waterline to the deckhand's head, and the ready sack. That they're then drawn
-  on the screen is only tested.
+  sixteen. Its row on the season's page agrees with its receipt. The season ends exactly after
+  December, or when soaked and twice-missed sacks bring the lost to 15. Until then, the sacks that wait
+  are just those missed for the first time, and after that none waits. The best changes only when a
+  season ends, and then becomes that season's delivered if that's more.
+- **There are no second tries while the game stays open.** A season's sailing is counted once, as soon
+  as it ends. At sea it never gets back any time, or a sack that was exchanged or soaked. Trying again
+  changes nothing in it, or on its receipt. If you end it early, it's proved to be counted, but that
+  each sack counts where it was, or where it lands, is only tested.
+- **The logbook** is changed only by a season's sailing, or by a fresh season after one that's over,
+  and never by a single passage. Its file is only ever read, or replaced whole, and what's written can
+  be read back as the same logbook. A file is checked as it's read, for whole sailings whose numbers
+  add up. That the game saves on time, and starts from what it saved, even after a kill, a power cut
+  or a failing disk, is only tested. A failed save or a second open game can still lose sailings.
+- **The view from above** never draws the launch or its wake over the ship, or the ship over them, at
+  any size. That a launch that strikes is seen touching the hull is only tested, and only along the
+  straight part of the ship's side.
+- **The view from astern** isn't stretched, at any size. Whenever a toss is allowed, on any swell, it
+  has room for the whole hatch, the ready sack, and the launch from its waterline to the deckhand's
+  head.
 
 ## What's only tested
 
