@@ -60,3 +60,38 @@ I saw each of these. They may be meant, but they can cost a player something.
   they might on a poor connection.
 - **Should Ctrl-C give a second try in a season?** It leaves a bad sailing still to be sailed, as
   README.md says, and so does closing the terminal. So the best can be had by repeating each month.
+
+## 2027-01-09, a second look, at 41dbab8
+
+The code is the same as in the review above, so its four bugs still stand. **I found no new bug.**
+
+### What I tried
+- **The built game, in a terminal:** three whole passages steered by the gauges and tossed at the
+  mate's call, in 256 colors, 16 and none. Each exchanged all twelve, in about 70 seconds. Ctrl-Z, a
+  resize and `fg`. Held keys, Shift and Ctrl with an arrow, mouse reports, a terminal's replies and
+  bytes that aren't UTF-8. The clock, in windows up to 480 by 135 and on slow and stalled connections.
+- **The logbook:** `.mailship` as a link that leads out of the home folder, and a home folder that's a
+  link, has an odd name or isn't a folder. `--logbook` given twice, or naming a folder or a device. A
+  named pipe there makes the game wait at the start, with nothing on the screen.
+- **Tests that I didn't commit:** every frame's message in 400 rough sailings, none of which was too
+  long for its line. Tosses at six gaps beside each ship, where closer is easier, as the harbor says.
+
+### For the owner to decide
+I saw each of these. No rule forbids them, but they can cost or mislead a player.
+- **Should the screen show when a sack misses ahead or astern?** Choose the Corinna, press ↑ five
+  times at once, and press Space after 10.1 seconds. HATCH and GAP are in reach, and the line says
+  "Letters ready." On some swells the dots end in the yellow hatch, and the sack is seen to reach the
+  opening, bounce off it and fall in the sea. That's right by rule 4, since the launch is dropping
+  back at 6.7 kn and the sack hits the plating aft of the hatch. But neither picture shows that, and
+  PACE has no color, so it looks as if a good toss was refused.
+- **Should a held Enter run through the end of a season?** End three sailings with Esc, and hold Enter
+  on September's receipt until it has repeated twice. The season's table and its verdict are replaced
+  by a fresh season, which is saved, and July has cast off. Only the best is kept of the old one, and
+  Q then counts July with all twelve missed.
+- **Should "Try again." show only while Space does nothing?** The message and the crew's wait are the
+  same two seconds. In the 400 sailings it was on 1,900 frames, and a toss was allowed on none. For
+  the same reason, "They're bringing up the next sack." was never shown, so nothing explains the wait.
+- **Should the game keep real time when it can't draw every frame?** It goes into slow motion, which
+  makes a season's tosses easier to time. At 80 by 24 it writes about 170 KB a second, and ran at 0.72
+  of real time on a connection of 120 KB a second, and 0.37 on one of 60. At 480 by 135, holding a key
+  slowed it to as little as 0.42 in my runs. README.md warns only of much larger windows.
