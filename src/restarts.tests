@@ -107,9 +107,48 @@ test "after a save fails, the page says so, and the next sailing tries again" wi
   })
 }
 
+const ctrl_c = "\x03"
+
+// Presses keys that end the game, and returns its exit code and what's left on the terminal.
+fn quit(game: HostProcess, keys: Str) -> (Int, Text) {
+  left = press(game, keys).join("")
+  (game.wait_for_exit(1s) else panic("it didn't quit"), left)
+}
+
+fn not_saved(file: Str) -> Text { "mailship: \"{file}\": the logbook couldn't be saved" }
+
 test "with no home folder, the game can be played but not saved" with scenarios {
   scenarios.run(main.main, autostart: false, () => {
-    expect press(open_season(), skip).has("The logbook couldn't be saved.")
+    game = open_season()
+    expect press(game, skip).has("The logbook couldn't be saved.")
+    expect quit(game, "q") == (1, "mailship: the logbook couldn't be saved")
+  })
+}
+
+test "quitting from any screen says that the logbook couldn't be saved" with scenarios {
+  on_machine(() => {
+    game = open_season("--logbook nope/book")
+    (keys, code) =
+      each(("\rq", 1), ("\r\x1bq", 1), ("{skip}q", 1), ("{skip}\x1bq", 1), ("\r\x1b{ctrl_c}", 130))
+
+    expect quit(game, keys) == (code, not_saved("nope/book"))
+  })
+}
+
+test "quitting after only a single passage has nothing to say" with scenarios {
+  on_machine(() => {
+    expect quit(open_season("--logbook nope/book"), "\x1bs\rq") == (0, "")
+  })
+}
+
+test "quitting tries an unsaved logbook once more" with scenarios {
+  on_machine(() => {
+    game = open_season("--logbook nope/book")
+    expect press(game, skip).has("The logbook couldn't be saved.")
+    write_file("nope/other", "")
+    (key, code) = each(("q", 0), (ctrl_c, 130))
+    expect quit(game, key) == (code, "")
+    expect screen(open_season("--logbook nope/book")).has("July Petrel 0 0 0 12")
   })
 }
 
