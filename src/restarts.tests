@@ -152,6 +152,41 @@ test "quitting tries an unsaved logbook once more" with scenarios {
   })
 }
 
+// What the player does from the season's page on, and what the disk does meanwhile.
+type Move = enter | escape | skip_sailing | disk_fills | disk_recovers
+type Moves = List<Move> where it.size <= 8
+
+fn play(game: HostProcess, move: Move) {
+  match move {
+    :enter => _ = press(game, "\r")
+    :escape => _ = press(game, "\x1b")
+    :skip_sailing => _ = press(game, skip)
+    :disk_fills => scenarios.set_disk_fault(:full, optional: true)
+    :disk_recovers => scenarios.set_disk_fault(:ok)
+  }
+}
+
+test "wherever I quit, I get the logbook that a sound disk would have, or I'm told" (
+  moves: Moves,
+  by_ctrl_c: Bool,
+) with scenarios {
+  set_time_limit(120s)
+  on_machine(() => {
+    (key, usual_code, code_if_told) = if by_ctrl_c { (ctrl_c, 130, 130) } else { ("q", 0, 1) }
+    sound = open_season("--logbook sound")
+    for move in moves.filter(move => move is not :disk_fills) { play(sound, move) }
+    expect quit(sound, key) == (usual_code, "")
+
+    game = open_season("--logbook book")
+    for move in moves { play(game, move) }
+    ending = quit(game, key)
+    scenarios.set_disk_fault(:ok)
+    if read_file_bytes("book") == read_file_bytes("sound") and ending == (usual_code, "") { return }
+    expect ending == (code_if_told, not_saved("book"))
+    expect moves.last_where(move => move is :disk_fills | :disk_recovers) == :disk_fills
+  })
+}
+
 test "with two games open, the last to save wins" with scenarios {
   on_machine(() => {
     first = open_season()
