@@ -38,6 +38,7 @@
 17. **Single passages never change the logbook,** and a file that isn't a logbook is left alone.
 18. **Nothing from a dropped try carries over into the next.**
 19. **After R, the same keys at the same moments give the same passage.**
+20. **When I quit, every sailing that has ended is saved, or I'm told that it isn't.**
 
 ## Other rules
 - The headland is 1,000 m from the meeting. A passage ends sooner if no sack is left to toss.
@@ -90,4 +91,6 @@
 - After a failed save, the page says "The logbook couldn't be saved." until one succeeds. The game
   never makes the logbook's folder. If that's missing, or there's no home folder and no `--logbook`,
   it starts fresh and its saves fail.
+- A signal that the game can catch, such as a hangup, gives an unsaved logbook the same last try and
+  the same warning as quitting. The game still ends by that signal.
 - An empty file isn't a logbook, and nor is one whose numbers don't add up.

@@ -55,7 +55,8 @@ The logbook keeps the season and your best, in `.mailship` in your home folder, 
 `--logbook` names. It's saved as soon as a sailing is over. If the game is killed before that, even by
 Ctrl-C, that sailing is still to be sailed. If the file can't be read or isn't a logbook, the game
 names it, exits with 1 and leaves it alone. If a save fails, the page says so, and the next sailing
-tries again. With two games open, the last to save wins.
+tries again. So does quitting, by Q or Ctrl-C. If that fails too, the game says so on standard error,
+and exits with 1, or still 130 for Ctrl-C. With two games open, the last to save wins.
 
 ## What's proved
 

@@ -221,9 +221,20 @@ pub fn App.advance(edit self) {
   }
 }
 
-// Tries once to save the logbook, if it has changed. There's no file if there's no home folder.
+// Tries once to save the logbook, if it has changed since the last try.
 pub fn App.save_changes(edit self, file: Path?) {
-  if @saving is not :due { return }
+  if @saving is :due { @save(file) }
+}
+
+// Tries to save the logbook, unless it's saved already. There's no file if there's no home folder.
+pub fn App.save(edit self, file: Path?) {
+  claim if old @saving is :done { @saving is :done and Logbook.save never called }
+  claim if old @saving is not :done {
+    (file is none or Logbook.save called)
+      and (@saving is :done) == (Logbook.save(@book) returned true)
+  }
+
+  if @saving is :done { return }
   @saving = if file is some(path) and @book.save(path) { :done } else { :failed }
 }
 

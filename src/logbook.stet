@@ -63,6 +63,15 @@ pub NotALogbook is Shown {
   fn text(self) -> LogLine { "{@path}: it isn't a logbook" }
 }
 
+pub data NotSaved { path: Text? }
+
+pub NotSaved is Shown {
+  fn text(self) -> LogLine {
+    path = @path else return "the logbook couldn't be saved"
+    "{path}: the logbook couldn't be saved"
+  }
+}
+
 // Replaces the file all at once, and returns false if it can't. A signal that's stopping the game
 // doesn't cancel it.
 pub fn Logbook.save(self, file: Path) -> Bool {

@@ -8,7 +8,7 @@ import settings
 import terminal
 import extra/term_ui as ui
 import ./app { App }
-import ./logbook { Logbook }
+import ./logbook { Logbook, NotSaved }
 import ./view
 
 // Take a launch out to the mail ship, and exchange sacks before the headland.
@@ -51,12 +51,17 @@ fn main() -> u8 {
   options = cli.read<Options>("mailship") catch e { return cli.report(e) }
   (file, book) = open_logbook(options) catch e { return io.report(1, "mailship: {e}") }
   var app = App.new(Random.bytes(8).load_le64(0), book)
-  ending = run_on_screen(edit app, file) catch e {
-    return io.report(1, "mailship: can't use the terminal: {e}")
+  code = exit_code(run_on_screen(edit app, file)) catch e {
+    io.report(1, "mailship: can't use the terminal: {e}")
   }
 
-  match ending {
-    :quit => 0
-    :interrupted => 130  // as a shell reports Ctrl-C
-  }
+  // However the game ended, the terminal is back, and this is the last chance to save.
+  app.save(file)
+  if app.saving is :done { return code }
+  io.report(max(code, 1), "mailship: {NotSaved { path: file?.display() }}")
+}
+
+table exit_code(ending: ui.Ending) -> u8 {
+  :quit        => 0
+  :interrupted => 130  // as a shell reports Ctrl-C
 }

@@ -152,6 +152,27 @@ test "quitting tries an unsaved logbook once more" with scenarios {
   })
 }
 
+test "with nothing unsaved, quitting writes and prints nothing" with scenarios {
+  on_machine(() => {
+    game = open_season()
+    _ = press(game, skip)
+    scenarios.remove_file(usual_file)
+    (key, code) = each(("q", 0), (ctrl_c, 130))
+    expect quit(game, key) == (code, "") and read_file_bytes(usual_file) is none
+  })
+}
+
+test "a signal that stops the game gives an unsaved logbook its last try too" with scenarios {
+  on_machine(() => {
+    game = open_season("--logbook nope/book")
+    _ = press(game, skip)
+    write_file("nope/other", "")
+    game.signal(each(:term, :hup))
+    expect game.wait_for_exit(1s) is not none
+    expect screen(open_season("--logbook nope/book")).has("July Petrel 0 0 0 12")
+  })
+}
+
 // What the player does from the season's page on, and what the disk does meanwhile.
 type Move = enter | escape | skip_sailing | disk_fills | disk_recovers
 type Moves = List<Move> where it.size <= 8
