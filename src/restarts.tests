@@ -208,14 +208,35 @@ test "wherever I quit, I get the logbook that a sound disk would have, or I'm to
   })
 }
 
-test "with two games open, the last to save wins" with scenarios {
+test "with two games open, the second doesn't wipe out the first one's season" with scenarios {
   on_machine(() => {
     first = open_season()
     second = open_season()
-    _ = press(first, skip + skip)
+    ending = press(first, skip.repeat(3))
+    expect ending.has("September Corinna 0 0 28 0") and ending.has("The contract is lost.")
+    expect ending.has("Delivered 0 Lost 40 Limit 15 Best 0")
+    expect quit(first, "q") == (0, "")
+
     page = press(second, skip)
-    _ = press(first, "q")
-    expect screen(open_season()) == page
+    expect page.has("July Petrel 0 0 0 12") and page.has("August Petrel - - - -")
+    expect page.has("The logbook couldn't be saved.")
+    expect quit(second, "q") == (1, not_saved(usual_file))
+    expect screen(open_season()) == ending
+  })
+}
+
+test "notes that are written to the file are left alone, until they're removed" with scenarios {
+  on_machine(() => {
+    game = open_season("--logbook b")
+    write_file("b", "my notes")
+    expect press(game, skip).has("The logbook couldn't be saved.")
+    expect read_file_bytes("b") == "my notes".bytes
+
+    scenarios.remove_file("b")
+    expect not press(game, skip).has("The logbook couldn't be saved.")
+    expect quit(game, "q") == (0, "")
+    page = screen(open_season("--logbook b"))
+    expect page.has("July Petrel 0 0 0 12") and page.has("August Petrel 0 0 12 16")
   })
 }
 
