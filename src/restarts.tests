@@ -240,6 +240,48 @@ test "notes that are written to the file are left alone, until they're removed" 
   })
 }
 
+// One of two games saves, or someone else changes their file.
+type Change = first_saves | second_saves | written(List<u8>) | added_to | restored(u8) | removed
+type Changes = List<Change> where it.size <= 10
+
+// Has the game save once, and checks the outcome. `known` is what it last read or wrote.
+fn check_save(game: HostProcess, edit known: List<u8>?) {
+  before = read_file_bytes(usual_file)
+  page = press(game, skip)
+  if before is none or before == known {
+    expect screen(open_season()) == page
+    known = read_file_bytes(usual_file)
+  } else {
+    expect read_file_bytes(usual_file) == before and page.has("The logbook couldn't be saved.")
+  }
+}
+
+test "a save goes ahead exactly when the file is missing, or as that game last knew it" (
+  starts_saved: Bool,
+  changes: Changes,
+) with scenarios {
+  set_time_limit(120s)
+  on_machine(() => {
+    if starts_saved { _ = press(open_season(), "{skip}q") }
+    first = open_season()
+    second = open_season()
+    var first_knows = read_file_bytes(usual_file), second_knows = read_file_bytes(usual_file)
+    var history = List<List<u8>>()
+    for change in changes {
+      contents = read_file_bytes(usual_file) else []
+      history.push(contents)
+      match change {
+        :first_saves => check_save(first, edit first_knows)
+        :second_saves => check_save(second, edit second_knows)
+        :written(other) => write_file(usual_file, other)
+        :added_to => write_file(usual_file, concat([contents, "\n"]))
+        :restored(at) => write_file(usual_file, history[at % history.size])
+        :removed => scenarios.remove_file(usual_file)
+      }
+    }
+  })
+}
+
 test "whatever fails while two games save, the logbook opens with whole sailings" with scenarios {
   on_machine(() => {
     first = open_season()
