@@ -39,6 +39,7 @@
 18. **Nothing from a dropped try carries over into the next.**
 19. **After R, the same keys at the same moments give the same passage.**
 20. **When I quit, every sailing that has ended is saved, or I'm told that it isn't.**
+21. **A save never replaces anything that this game didn't read or write.**
 
 ## Other rules
 - The headland is 1,000 m from the meeting. A passage ends sooner if no sack is left to toss.
@@ -86,8 +87,11 @@
 - A row of the season's page keeps the number that its sailing left waiting, whatever became of them.
   Sacks that are returned because the season has ended count in the row of its last sailing.
 - A season that was lost counts toward the best, and a best of 0 isn't the same as none.
-- The logbook is read once, at the start. It's saved in the step that ends a sailing, before the
-  receipt, and when Enter starts a fresh season. With two games open, the last to save wins.
+- A game takes its season from the logbook once, at the start. It's saved in the step that ends a
+  sailing, before the receipt, and when Enter starts a fresh season.
+- A save goes by the file's bytes alone, whoever put them there and whenever. If the disk fails after
+  the file has been replaced, that save has failed, but the next one goes ahead if the game could
+  read back what it had written.
 - After a failed save, the page says "The logbook couldn't be saved." until one succeeds. The game
   never makes the logbook's folder. If that's missing, or there's no home folder and no `--logbook`,
   it starts fresh and its saves fail.

@@ -56,7 +56,12 @@ The logbook keeps the season and your best, in `.mailship` in your home folder, 
 Ctrl-C, that sailing is still to be sailed. If the file can't be read or isn't a logbook, the game
 names it, exits with 1 and leaves it alone. If a save fails, the page says so, and the next sailing
 tries again. So does quitting, by Q or Ctrl-C. If that fails too, the game says so on standard error,
-and exits with 1, or still 130 for Ctrl-C. With two games open, the last to save wins.
+and exits with 1, or still 130 for Ctrl-C.
+
+A save goes ahead only if the file is missing, or still holds what this game last read or wrote there.
+If another game has saved since, or you've put anything else there, the file is left alone and the save
+fails, while this game plays on with its own season. Two saves in the very same instant may still
+clash.
 
 ## What's proved
 

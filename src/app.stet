@@ -1,6 +1,6 @@
 // Which screen the player is on. This module knows nothing about the terminal.
 import random
-import ./logbook { Logbook }
+import ./logbook { Known, Logbook }
 import ./mail { Receipt }
 import ./passage { Order, Passage }
 import ./ship { Ship }
@@ -24,6 +24,7 @@ pub type App {
   pub readonly is_paused: Bool = false,
   pub readonly book: Logbook,
   pub readonly saving: Saving = :done,
+  known: Known,
   // How many times a passage has been started, or started again.
   pub readonly tries: Size = 0,
   // Gives each passage a swell of its own.
@@ -93,8 +94,12 @@ spec fn keeps_the_receipt(before: Scene, after: Scene) -> Bool {
   }
 }
 
-pub fn App.new(seed: u64, take book: Logbook = Logbook.new()) -> App {
-  App { book, rng: random.new(seed) }
+pub fn App.new(
+  seed: u64,
+  take book: Logbook = Logbook.new(),
+  take known: Known = Known.nothing(),
+) -> App {
+  App { book, known, rng: random.new(seed) }
 }
 
 // Moves down the harbor's list, or up it if `by` is negative, and goes around at its ends.
@@ -235,7 +240,7 @@ pub fn App.save(edit self, file: Path?) {
   }
 
   if @saving is :done { return }
-  @saving = if file is some(path) and @book.save(path) { :done } else { :failed }
+  @saving = if file is some(path) and @book.save(path, edit @known) { :done } else { :failed }
 }
 
 test "the end of each passage stays in view for a moment before the receipt" {

@@ -1,3 +1,4 @@
+import file_details
 import system { FakeDisk }
 import ./fates { Fate }
 import ./season { Sailing }
@@ -25,7 +26,7 @@ test "the best is the most delivered in a season that has ended, whether it was 
 }
 
 test "with no file, the logbook is fresh, and none is made" {
-  expect load("book") == Logbook.new() and not Fs.files.has("book")
+  expect load("book").0 == Logbook.new() and not Fs.files.has("book")
 }
 
 test "any logbook reads back as it was saved, and no first part of one opens" (
@@ -33,7 +34,8 @@ test "any logbook reads back as it was saved, and no first part of one opens" (
 ) {
   run_as_written()
   book = after(sailings)
-  expect book.save("book") and load("book") == book
+  var known = Known.nothing()
+  expect book.save("book", edit known) and load("book").0 == book
 
   whole = copy Fs.files["book"]
   for size in 0..whole.size {
@@ -84,16 +86,52 @@ test "a file whose numbers don't add up isn't a logbook" {
 test "if the power fails during a save, the logbook opens as it was before or after" {
   earlier = after([fates.of(4)])
   later = after([fates.of(4), fates.of(20)])
-  expect earlier.save("book")
+  var known = Known.nothing()
+  expect earlier.save("book", edit known)
   Disk.power_loss_after = each(0..10)
-  was_saved = later.save("book")
+  was_saved = later.save("book", edit known)
   Disk.restart(each(0..10))
-  expect load("book") == later or (not was_saved and load("book") == earlier)
+  expect load("book").0 == later or (not was_saved and load("book").0 == earlier)
 }
 
 test "a save to a full disk says that it failed, and leaves the logbook as it was" {
   earlier = after([fates.of(4)])
-  expect earlier.save("book")
+  var known = Known.nothing()
+  expect earlier.save("book", edit known)
   Fs.free_bytes = 0
-  expect not after([fates.of(4), fates.of(20)]).save("book") and load("book") == earlier
+  expect not after([fates.of(4), fates.of(20)]).save("book", edit known)
+    and load("book").0 == earlier
+}
+
+test "wherever a save fails, the next one goes ahead, and outlasts a power cut" {
+  var known = Known.nothing(), book = after([fates.of(4)])
+  if each(true, false) { expect book.save("book", edit known) }
+  book.record(book.season.load())
+  Fs.failing_changes = [each(0..10)]
+  _ = book.save("book", edit known)
+  Fs.failing_changes = []
+
+  // It's the same logbook at quitting, and a later one after another sailing.
+  if each(true, false) { book.record(book.season.load()) }
+  expect book.save("book", edit known)
+  Disk.restart(each(0..10))
+  expect load("book").0 == book
+}
+
+test "another game's logbook is left alone, even if it's the one that this game couldn't save" {
+  var ours = Known.nothing(), theirs = Known.nothing()
+  july = after([fates.of(4)])
+  Fs.free_bytes = 0
+  expect not july.save("book", edit ours)
+  Fs.free_bytes = 1_000_000
+  expect july.save("book", edit theirs) and not july.save("book", edit ours)
+  expect not after([fates.of(4), fates.of(20)]).save("book", edit ours) and load("book").0 == july
+}
+
+test "a new logbook has the same permissions as any other new file" {
+  run_as_written()
+  var known = Known.nothing()
+  expect Logbook.new().save("book", edit known)
+  io.save("other", "")
+  expect file_details.metadata("book", true)?.mode == file_details.metadata("other", true)?.mode
 }

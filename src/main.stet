@@ -42,15 +42,17 @@ fn run_on_screen(edit app: App, logbook_file: Path?) -> ui.Ending {
 }
 
 // With no home folder and no option there's nowhere to save, but the game can still be played.
-fn open_logbook(options: Options) -> (Path?, Logbook) {
+fn open_game(options: Options) -> (Path?, App) {
+  seed = Random.bytes(8).load_le64(0)
   file = options.logbook?.path() else settings.path("HOME/.mailship")
-  (file, if file is some(path) { logbook.load(path) } else { Logbook.new() })
+  path = file else return (none, App.new(seed))
+  (book, known) = logbook.load(path)
+  (file, App.new(seed, book, known))
 }
 
 fn main() -> u8 {
   options = cli.read<Options>("mailship") catch e { return cli.report(e) }
-  (file, book) = open_logbook(options) catch e { return io.report(1, "mailship: {e}") }
-  var app = App.new(Random.bytes(8).load_le64(0), book)
+  var (file, app) = open_game(options) catch e { return io.report(1, "mailship: {e}") }
   code = exit_code(run_on_screen(edit app, file)) catch e {
     io.report(1, "mailship: can't use the terminal: {e}")
   }

@@ -282,6 +282,19 @@ test "a save goes ahead exactly when the file is missing, or as that game last k
   })
 }
 
+test "of two games that save at once, one does and the other is told" with scenarios {
+  on_machine(() => {
+    first = open_season()
+    second = open_season()
+    _ = press(first, "\r")
+    _ = press(second, "\r")
+    for game in [first, second] { game.type_text("q") }
+    expect [first, second].map(game => quit(game, "")).sorted()
+      == [(0, ""), (1, not_saved(usual_file))]
+    expect screen(open_season()).has("July Petrel 0 0 0 12")
+  })
+}
+
 test "whatever fails while two games save, the logbook opens with whole sailings" with scenarios {
   on_machine(() => {
     first = open_season()

@@ -367,7 +367,8 @@ test "a launch that keeps hitting the hull is always seen, and never over the sh
 
 // Starts the game with whatever logbook has been saved, and opens the season.
 fn on_season_page() -> Game {
-  var game = Game { app: App.new(1, logbook.load("book")) }
+  (book, known) = logbook.load("book")
+  var game = Game { app: App.new(1, book, known) }
   _ = game.press("w\r")
   game
 }
@@ -562,7 +563,7 @@ test "Q counts a sailing as Esc does, even in a pause or a window that's too sma
   _ = game.press("q")
   expect game.session.has_quit() and game.app.book == by_escape.app.book
   expect words_of(on_season_page().press("")).has("July Petrel 4 0 0 8")
-  load = logbook.load("book").season.load()
+  load = logbook.load("book").0.season.load()
   expect load.size == 24 and load[0].label == "Knitted socks" and load[0].late_from == :july
 }
 
@@ -613,7 +614,7 @@ test "whatever is pressed, the file has the logbook that's on the screen" (keys:
   for key in keys {
     _ = game.press(["\r", "\r", "\x1b", "\x1b", up, down, "p", " ", "r"][key % 9])
     _ = game.wait(1)
-    expect logbook.load("book") == game.app.book
+    expect logbook.load("book").0 == game.app.book
   }
 }
 

@@ -43,13 +43,13 @@ fn Game.press(edit self, keys: Str, text: Str) {
   wait_for(terminal, edit @screen, text)
 }
 
-fn Game.quit(take self) {
+fn Game.quit(take self, exit_code: Int = 0) {
   terminal = Exec.stream(@child, :input) else panic("it has no terminal")
   terminal.add("q".bytes)
 
   // Read to the end, since it can't end while the terminal's buffer is full.
   while tasks.limit_waits(10s, () => terminal.next()) is not none {}
-  if not exec.wait_for_end(@child) is :exited(0) { panic("it didn't end cleanly") }
+  if exec.wait_for_end(@child) != :exited(exit_code) { panic("it didn't exit with {exit_code}") }
 }
 
 fn play_a_passage() {
@@ -91,8 +91,18 @@ fn play_a_season() {
   again.quit()
 }
 
+// Notes take the logbook's place while the game is open.
+fn spare_the_notes() {
+  var game = Game.start()
+  io.save("home/.mailship", "my notes")
+  game.press("w\r\r", "September: RMS Corinna")
+  game.quit(exit_code: 1)
+  if io.read_text("home/.mailship") != "my notes" { panic("the notes were replaced") }
+}
+
 fn main() {
   io.make_folders("home")
   play_a_passage()
   play_a_season()
+  spare_the_notes()
 }
