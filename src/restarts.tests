@@ -72,6 +72,26 @@ test "Q at sea counts the sailing, and Ctrl-C or a kill leaves it still to be sa
   })
 }
 
+test "Alt and a letter leaves me at sea, and Esc alone ends the sailing" with scenarios {
+  on_machine(() => {
+    game = open_season()
+    _ = press(game, "\r")
+    for key in ["d", " ", "q"] {
+      game.type_text("\x1b{key}")
+      wait(1s)
+      expect screen(game).any(line => line.contains("ENGINE") and line.ends_with(" 7.8 kn"))
+    }
+
+    expect read_file_bytes(usual_file) is none
+    expect press(game, "\x1b").has("EXCHANGED 0 SOAKED 0 MISSED 12")
+
+    _ = press(game, "\r\x1bs\r")
+    game.type_text("\x1bd")
+    wait(1s)
+    expect screen(game)[0].starts_with("RMS Petrel")
+  })
+}
+
 test "a file that isn't a logbook is named, and left as it was" with scenarios {
   on_machine(() => {
     _ = press(open_season(), "{skip}q")
