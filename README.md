@@ -25,6 +25,10 @@ It needs a terminal of at least 80 by 24, and looks best with 256 colors. A wind
 | P, Q | Pause, quit. In a season, Q first ends the sailing, as Esc does |
 | Esc | Give up a single passage, or end a season's sailing. Once it's over, go straight to the receipt |
 
+Alt with a letter or Space does nothing. A terminal sends Alt and the arrows as Esc with more behind
+it, so the game waits 50 ms after an Esc. A key that follows within that time is taken as Alt and that
+key, and an arrow whose Esc arrives more than 50 ms before the rest is taken as Esc.
+
 The top picture is the view from above, with arrows where the water pushes and pulls. The lower one
 is the view from astern, where dots show how a sack would fly if it left now. On the gauges, ◆ is
 your order, and the bar is how far the engine or the rudder has got.

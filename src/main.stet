@@ -29,7 +29,7 @@ fn run_on_screen(edit app: App, logbook_file: Path?) -> ui.Ending {
   (ending, received) = terminal.full_screen(time_to_stop, screen => with ScreenIo = screen.io() {
     ui.run(
       edit app,
-      ui.Options { uses_mouse: false, uses_alt: false },
+      ui.Options { uses_mouse: false },
       (edit draft, edit provider) => with ui.View = edit provider {
         view.show(edit draft, logbook_file)
       },

@@ -101,6 +101,7 @@ test "Esc is a key of its own exactly when nothing follows it within 50 ms" {
   run_as_written()
   app = app_on(:sailing)
   expect is_same_game(after_typing(app, ["\x1b", "d"], 49ms), after_typing(app, []))
-  expect is_same_game(after_typing(app, ["\x1b", "[A"], 49ms), after_typing(app, ["w"]))
+  arrow = after_typing(app, ["x", "\x1b[A"], 49ms)
+  expect is_same_game(after_typing(app, ["\x1b", "[A"], 49ms), arrow)
   expect after_typing(app, ["\x1b", each("d", "[A")], 51ms).scene is :finished(_)
 }

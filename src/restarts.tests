@@ -16,8 +16,13 @@ fn screen(game: HostProcess) -> List<Text> {
   pane.frame(0).text().lines().map(line => line.words().list().join(" "))
 }
 
+// It pauses after each Esc, since with a key right behind it that would be Alt.
 fn press(game: HostProcess, keys: Str) -> List<Text> {
-  game.type_text(keys)
+  for key in keys.chars {
+    game.type_text("{key}")
+    if key == '\x1b' { wait(100ms) }
+  }
+
   wait(400ms)
   screen(game)
 }
@@ -321,8 +326,12 @@ test "whatever fails while two games save, the logbook opens with whole sailings
     _ = press(first, skip)
     second = open_season()
     simulate(() => {
-      first.type_text("\r\x1b\r\rq")
+      // The second saves just as the first's Esc takes effect.
+      first.type_text("\r\x1b")
+      wait(50ms)
       second.type_text("\rq")
+      wait(10ms)
+      first.type_text("\r\rq")
       wait(2s)
     })
 

@@ -21,7 +21,8 @@ fn Game.frame(edit self) -> tui.Frame {
   @session.render((edit provider) => with ui.View = edit provider { show(edit app, "book") })
 }
 
-// Returns the text on the screen after these keys are typed.
+// Returns the text on the screen after these keys are typed. An Esc among them is pressed alone.
+// main.tests covers Alt.
 fn Game.press(edit self, keys: Str) -> Text {
   @session.send_keys(keys, uses_alt: false)
   @frame().text()

@@ -55,7 +55,7 @@ fn Game.quit(take self, exit_code: Int = 0) {
 fn play_a_passage() {
   var game = Game.start()
   game.press("s", "> RMS Corinna")
-  game.press("\rdd", "10.1 kn")
+  game.press("\rd\x1bdd", "10.1 kn")  // The middle one is Alt-D.
   game.press("", "m opening ↓")
   game.press("p", "Paused")
   game.press("R", "7.8 kn")
