@@ -60,3 +60,38 @@ pub fn Above.is_touching(self) -> Bool {
 
   false
 }
+
+// The pixels that have one of these inks, at a place that's wanted.
+fn Above.spots(self, inks: [Ink], is_wanted: fn(Int, Int) -> Bool) -> List<(Int, Int)> {
+  var spots = List<(Int, Int)>()
+  for y in 0..@pixels.size {
+    for x in 0..@pixels[y].size {
+      if is_wanted(x, y) and inks.any(ink => @has(x, y, ink)) { spots.push((x, y)) }
+    }
+  }
+
+  spots
+}
+
+// How many meters of water show between the launch and the hull, less so many pixels each way.
+pub fn Above.clearance(self, trip: Passage, less_pixels: Int = 0) -> F64 {
+  // The launch's nose is white, and so are the ship's deckhouse and some of the buoys.
+  boat = @spots([:launch, :white], (x, y) => {
+    @out(y) >= 0.0 and (@along(x, trip) - trip.launch.along).abs() <= 4.0
+  })
+
+  hull = @spots([:plating, :lamp], (x, y) => {
+    -3.0 < @out(y) <= 0.0 and (@along(x, trip) - trip.launch.along).abs() <= 8.0
+  })
+
+  var least = F64.infinity()
+  for (x, y) in boat {
+    for (hull_x, hull_y) in hull {
+      along = F64(max((x - hull_x).abs() - 1 - less_pixels, 0)) * 112.0 / F64(@pixels[0].size)
+      out = F64(max((y - hull_y).abs() - 1 - less_pixels, 0)) * 27.0 / F64(@pixels.size)
+      least = min(least, (along * along + out * out).sqrt())
+    }
+  }
+
+  least
+}

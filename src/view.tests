@@ -366,6 +366,20 @@ test "a launch that keeps hitting the hull is always seen, and never over the sh
   expect game.press("").contains("EXCHANGED 0             SOAKED 5                MISSED 7")
 }
 
+test "a launch that strikes at the very stern is seen against it" {
+  var game = Game { session: ui.Session.new(each((80, 24), (160, 48), (240, 68))) }
+  _ = game.press("\r{right}{up.repeat(3)}")
+  while game.trip().mail.sacks.count(sack => sack.place is :water) < 5 {
+    for _ in 0..steps_a_frame { game.app.advance() }
+  }
+
+  screen = game.press("")
+  expect (game.trip().seconds() - 55.8).abs() < 0.1 and screen.contains("HATCH  40.6 m ahead")
+  expect screen.contains("Crunch! You hit the hull. Parcels knocked overboard.")
+  expect Above.on(game.frame()).clearance(game.trip()) == 0.0
+  expect game.run_out().has("EXCHANGED 0 SOAKED 5 MISSED 7")
+}
+
 // Starts the game with whatever logbook has been saved, and opens the season.
 fn on_season_page() -> Game {
   (book, known) = logbook.load("book")
