@@ -89,6 +89,19 @@ fn half_breadth(along: F64) -> F64 {
   beam / 2.0 * (1.0 - bow_taper.powi(2) - stern_taper.powi(4))
 }
 
+// Wherever the rules say that the launch has struck, some of it is drawn within half a meter of some
+// of the hull.
+pub proof fn a_strike_is_drawn_against_the_hull(before: Launch, after: Launch, mail_ship: Ship) {
+  require launch.moved(before, after, mail_ship.speed())
+  require launch.struck(before, after, mail_ship.speed())
+
+  spec on_hull = after.along.clamp(-44.9, 34.9)
+  spec on_launch = on_hull.clamp(after.along - 3.9, after.along + 3.9)
+  claim (on_hull - on_launch).abs() <= 0.25
+  claim ship_ink(mail_ship, on_hull, -0.3) is not none
+  claim launch_ink(after, on_launch, 0.1) is some(:launch | :white)
+}
+
 fn land_ink(course: F64, out: F64) -> Ink? {
   to_headland = (course - passage.headland).abs()
   if to_headland < 0.8 and out > 0.0 {

@@ -292,6 +292,57 @@ test "a launch that strikes is seen beside the hull in very tall, very wide and 
   watch_strikes(each((80, 400), (600, 24), (480, 135)), :northern_star, 0)
 }
 
+// A launch that's much faster at the start stays ahead of the ship.
+type Faster = Int where 0 <= it <= 5
+type Second = Int where 30 <= it <= 90
+
+// Steers for the hull from the start, and opens the throttle further after `opens_at` seconds.
+// Looks at each strike near an end of the ship, in its own step and the next, since a frame has
+// two. Returns how far forward those strikes were.
+fn watch_ends(size: (Int, Int), mail_ship: Ship, faster: Faster, opens_at: Second) -> List<F64> {
+  var trip = Passage.new(mail_ship, 0), struck_at = -99, places = List<F64>()
+  for _ in 0..6 { trip.give(:steer_in) }
+  for _ in 0..faster { trip.give(:faster) }
+  while trip.seconds() < 90.0 and places.size < 4 {
+    if trip.steps == 50 * opens_at {
+      for _ in 0..13 { trip.give(:faster) }
+    }
+
+    trip.advance()
+    boat = trip.launch
+    if boat.gap == 0.0 and boat.drift > 0.0 and not (-43.0 < boat.along < 33.0) {
+      struck_at = trip.steps
+      places.push(boat.along)
+    }
+
+    if trip.steps - struck_at > 1 { continue }
+    var screen = Frame.new(size)
+    draw(edit screen, trip, false)
+    seen = Above.on(screen)
+    expect seen.fault(trip) is none and seen.clearance(trip, less_pixels: 1) <= 0.5
+  }
+
+  places
+}
+
+test "in any window, a strike at the stern or the bow is seen within half a meter of the hull" (
+  columns: Columns,
+  rows: Rows,
+  mail_ship: Ship,
+  faster: Faster,
+  opens_at: Second,
+) {
+  set_time_limit(120s)
+  _ = watch_ends((columns, rows), mail_ship, faster, opens_at)
+}
+
+test "the farthest strikes aft and forward are seen at the hull, in windows of extreme shapes" {
+  set_time_limit(120s)
+  size = each((80, 24), (80, 400), (600, 24), (480, 135))
+  expect watch_ends(size, :petrel, 0, 50).any(along => along < -48.8)
+  expect watch_ends(size, :petrel, 3, 90).any(along => along > 38.8)
+}
+
 test "a sailing's heading names its month, and the gauges show the largest load" {
   month = each(Month.all)
   var screen = Frame.new((80, 24))
