@@ -77,6 +77,9 @@
   the orders stay as they are, so steering after the call can spoil a toss.
 - From above, the launch and its wake slant as it sheers. Whatever that would take across the line of
   the ship's side is drawn along that line, so a launch against the hull is seen whole, touching it.
+- The ship's side is straight from her square stern to 35 m forward of midships, in the picture as it
+  is for a strike. The first frame that reports a strike shows the launch within half a meter of the
+  hull, give or take a pixel, at the stern and the bow too.
 - The view from astern is scaled by the window alone, so it doesn't zoom or slide as the launch
   moves. A wide window adds sea to starboard, and a tall one adds equally above and below.
 - A passage waits while the terminal is too small. Giving up a single passage, or dropping it with R,

@@ -94,8 +94,7 @@ tested. Distances and speeds are proved to within rounding.
   is only tested.
 - **A strike** throws the launch off, and spills the last of the island's waiting sacks. No more is
   spilled for five seconds, or once Esc or Q has ended the sailing. Only a strike or a toss moves a
-  sack that's on a vessel. The proof takes the ship's side as straight to the very stern, though the
-  picture rounds it off.
+  sack that's on a vessel.
 - **The mail** of a single passage is twelve sacks, the island's and the ship's by turns. Any passage
   keeps the sacks that it began with, with at most one in the air. One that's exchanged or soaked
   stays so. The receipt counts each sack once, by where it is, and is never written with a sack in the
@@ -127,8 +126,9 @@ tested. Distances and speeds are proved to within rounding.
   add up. That the game saves on time, and starts from what it saved, even after a kill, a power cut
   or a failing disk, is only tested. A failed save or a second open game can still lose sailings.
 - **The view from above** never draws the launch or its wake over the ship, or the ship over them, at
-  any size. That a launch that strikes is seen touching the hull is only tested, and only along the
-  straight part of the ship's side.
+  any size. In the step of any strike, the launch's shape is within half a meter of the hull's. That
+  the pixels show this in any window, in that step or the next, and that along the side the two are
+  seen touching, is only tested.
 - **The view from astern** isn't stretched, at any size. Whenever a toss is allowed, on any swell, it
   has room for the whole hatch, the ready sack, and the launch from its waterline to the deckhand's
   head.

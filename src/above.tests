@@ -27,13 +27,13 @@ fn Above.along(self, x: Int, trip: Passage) -> F64 {
 pub fn Above.fault(self, trip: Passage) -> Str? {
   if not @pixels.any(row => row.has(:numbered(Ink.launch.code))) { return "no launch" }
 
-  // The ship is 8 m wide, and its sides are straight from 41 m aft to 32 m forward.
+  // The ship is 8 m wide, and its sides are straight from 45 m aft to 35 m forward.
   for y in 0..@pixels.size {
     out = @out(y)
     if out >= 0.0 { break }
     for x in 0..@pixels[y].size {
       if @has(x, y, :launch) { return "the launch is inside the line of the ship's side" }
-      if not (out > -8.0 and -41.0 < @along(x, trip) < 32.0) { continue }
+      if not (out > -8.0 and -44.9 < @along(x, trip) < 35.0) { continue }
       if @has(x, y, :foam) { return "the wake is over the ship" }
       if out > -1.2 and not @has(x, y, :plating) and not @has(x, y, :lamp) {
         return "the ship's side is broken"

@@ -58,7 +58,7 @@ fn launch_ink(boat: Launch, along: F64, out: F64) -> Ink? {
   // The launch and its wake slant as it sheers. Whatever that would take across the line of the
   // ship's side lies along that line.
   forward = along - boat.along
-  near_side = max(boat.gap + forward * boat.drift / 12.0, 0.0)
+  near_side = max(boat.gap + (forward - pivot(boat)) * boat.drift / 12.0, 0.0)
   across = out - near_side
   if forward.abs() <= launch.half_length and 0.0 <= across <= 2.7 {
     return if forward > 1.2 { :white } else { :launch }
@@ -68,9 +68,17 @@ fn launch_ink(boat: Launch, along: F64, out: F64) -> Ink? {
   if is_in_wake { :foam } else { none }
 }
 
+// How far forward of its middle is the point that the launch slants about. Where only its nose is
+// beside the hull, that's the point level with the stern, so that the slant doesn't lift the nose
+// clear as it strikes. Farther astern, it eases back to the middle.
+fn pivot(boat: Launch) -> F64 {
+  nose_past_stern = boat.along + launch.half_length - ship.stern
+  max(launch.half_length - nose_past_stern.abs(), 0.0)
+}
+
 fn ship_ink(mail_ship: Ship, along: F64, out: F64) -> Ink? {
   across = (out + beam / 2.0).abs()
-  inside = half_breadth(along) - across
+  inside = min(half_breadth(along) - across, along - ship.stern)
   if inside <= 0.0 { return none }
   if out > -2.6 and (along - mail_ship.hatch).abs() < 2.8 { return :lamp }
   if inside < 1.2 { return :plating }
@@ -81,16 +89,16 @@ fn ship_ink(mail_ship: Ship, along: F64, out: F64) -> Ink? {
   if -26.0 < along < 22.0 { :white } else { :planks }
 }
 
+// The side is straight from the stern to the shoulder, as it is for a strike.
 fn half_breadth(along: F64) -> F64 {
   claim along.is_nan() or result <= beam / 2.0
 
-  bow_taper = max(along - ship.shoulder + 3.0, 0.0) / (ship.bow - ship.shoulder + 3.0)
-  stern_taper = max(ship.stern + 4.0 - along, 0.0) / 4.0
-  beam / 2.0 * (1.0 - bow_taper.powi(2) - stern_taper.powi(4))
+  taper = max(along - ship.shoulder, 0.0) / (ship.bow - ship.shoulder)
+  beam / 2.0 * (1.0 - taper * taper)
 }
 
-// Wherever the rules say that the launch has struck, some of it is drawn within half a meter of some
-// of the hull.
+// Wherever the rules say that the launch has struck, some of it is drawn within half a meter of
+// some of the hull.
 pub proof fn a_strike_is_drawn_against_the_hull(before: Launch, after: Launch, mail_ship: Ship) {
   require launch.moved(before, after, mail_ship.speed())
   require launch.struck(before, after, mail_ship.speed())
@@ -100,6 +108,11 @@ pub proof fn a_strike_is_drawn_against_the_hull(before: Launch, after: Launch, m
   claim (on_hull - on_launch).abs() <= 0.25
   claim ship_ink(mail_ship, on_hull, -0.3) is not none
   claim launch_ink(after, on_launch, 0.1) is some(:launch | :white)
+
+  prove after.gap == 0.0 and after.drift == 1.5 and -49.0 < after.along < 39.0
+  prove (on_launch - after.along).abs() <= 3.95
+  prove -8.0 <= on_launch - after.along - pivot(after) <= 0.2
+  prove -1.1 <= (on_launch - after.along - pivot(after)) * after.drift / 12.0 <= 0.05
 }
 
 fn land_ink(course: F64, out: F64) -> Ink? {

@@ -272,7 +272,7 @@ fn watch_strikes(size: (Int, Int), mail_ship: Ship, engine: Int) {
     expect astern.find(:launch) is some(hull) and hull.left >= (astern.find(:plating)?.right else 0)
     if has_struck {
       strikes += 1
-      if -36.0 < boat.along < 32.0 { expect seen.is_touching() }
+      if -44.0 < boat.along < 35.0 { expect seen.is_touching() }
     }
   }
 
