@@ -466,6 +466,50 @@ fn Game.toss(edit self, count: Int, wants_toss: fn(Passage) -> Bool) {
   }
 }
 
+// Says whether a sack that's tossed now would drop back into the launch.
+fn would_fall_back(take trip: Passage) -> Bool {
+  sack = copy trip.mail.next()
+  trip.give(:toss)
+  while trip.mail.airborne is not none { trip.advance() }
+  trip.mail.next() == sack
+}
+
+test "a sack that falls back and is then spilled is only said to be overboard" {
+  var game = at_sea()
+  game.toss(10, trip => mate.is_good_moment(trip))
+  while game.trip().launch.gap > 0.7 or not would_fall_back(game.trip()) { game.hold_station(0.7) }
+  _ = game.press(" ")
+  while game.trip().mail.airborne is not none { _ = game.wait(1) }
+  _ = game.press(up.repeat(6))
+
+  var frames = 0
+  while game.trip().mail.sacks[10].is_waiting() {
+    expect message(game.press("")) == "Tax returns fell back aboard."
+    _ = game.wait(1)
+    frames += 1
+  }
+
+  expect 0 < frames < 50
+  for _ in 0..50 {
+    expect message(game.press("")) == "Crunch! You hit the hull. Tax returns knocked overboard."
+    _ = game.wait(1)
+  }
+}
+
+test "a sack that falls back at the headland isn't offered another try" {
+  var game = Game { app: App.new(0) }
+  _ = game.press("\r")
+  while game.trip().distance_run() < 994.0 { game.hold_station(0.6) }
+  _ = game.press(" ")
+  while game.trip().mail.airborne is not none { game.hold_station(0.6) }
+  while game.app.scene is :at_sea(_) {
+    expect message(game.press("")) == "Letters fell back aboard."
+    _ = game.wait(1)
+  }
+
+  expect game.run_out().has("EXCHANGED 0 SOAKED 0 MISSED 12")
+}
+
 // Sails from the season's page and back to it. It soaks some sacks, exchanges some, and misses the
 // rest.
 fn Game.sail(edit self, exchanged: Int, soaked: Int = 0) -> List<Text> {
