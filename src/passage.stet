@@ -71,6 +71,9 @@ pub fn Passage.seconds(self) -> F64 { motion.seconds(@steps) }
 
 // The last strike and the last landing, each with how many seconds ago it was.
 pub fn Passage.news(self) -> List<(Event, F64)> {
+  // A sack that's said to have landed is still where it's said to be.
+  claim every item in result { if item.0 is :landed(sack, _) { @mail.sacks.has(sack) } }
+
   [@last_strike, @last_landing]
     .filter_map(news => news)
     .map(news => (news.event, motion.seconds(@steps - news.step)))

@@ -1,0 +1,56 @@
+import ./coxswain
+import ./mail
+
+// Holds close to the Petrel's hatch, and tosses the first sack so that it drops back into the
+// launch.
+fn tossed_short(take load: List<Sack>, seed: u64) -> Passage {
+  var trip = Passage.in_season(:august, load, seed)
+  while not trip.is_over() {
+    if trip.steps % 20 == 0 {
+      coxswain.steer(edit trip, if trip.steps < 2000 { 2.0 } else { 0.7 })
+    }
+
+    trip.advance()
+    if trip.launch.gap > 0.8 or trip.refusal() is not none { continue }
+
+    var tossed = copy trip
+    tossed.give(:toss)
+    var landed = copy tossed
+    while landed.mail.airborne is not none { landed.advance() }
+    if landed.mail.sacks == trip.mail.sacks { return tossed }
+  }
+
+  panic("no toss would drop back")
+}
+
+fn line_of(trip: Passage) -> Text { describe(trip).map(run => run.text).join("") }
+
+// Which sack a strike spills: the one that was tossed, another, or another of the same name.
+type Victim = same | other | namesake
+
+fn load_for(victim: Victim) -> List<Sack> {
+  match victim {
+    :same => mail.new_sacks(2)
+    :other => mail.new_sacks(4)
+    :namesake => [Sack { ..mail.new_sack(0), late_from: :july }] + mail.new_sacks(2)
+  }
+}
+
+type RamStep = Int where 0 <= it <= 150
+
+test "the line never leaves me thinking that a soaked sack is aboard" (seed: u64, ram_at: RamStep) {
+  var trip = tossed_short(load_for(each(Victim.all)), seed)
+  for step in 0..350 {
+    if step == ram_at {
+      for _ in 0..12 { trip.give(:steer_in) }
+    }
+
+    trip.advance()
+
+    // No sack but the first is tossed, so the line calls that one by its plain name.
+    line = line_of(trip)
+    if line.contains("aboard") or line.contains("safe in") {
+      expect trip.mail.sacks[0].place is :aboard(_) and not line.contains("! Letters overboard")
+    }
+  }
+}
