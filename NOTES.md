@@ -1,6 +1,10 @@
 # Notes
 
 ## Open questions
+- **How should the line tell two sacks of one name apart?** A late sack can land aboard just as a
+  strike spills a new one of the same name. They share the line, as different sacks do, but in the
+  usual words the soaked one would seem to be aboard, against rule 22. So there the line says "Crunch!
+  The other Letters overboard. Letters fell back aboard."
 - **Should R work in a season?** The ticket asks for it at sea and on the receipt, and doesn't mention
   the season, where rule 16 allows no second tries. So there R does nothing, and the lines of keys
   don't offer it.
@@ -40,6 +44,7 @@
 19. **After R, the same keys at the same moments give the same passage.**
 20. **When I quit, every sailing that has ended is saved, or I'm told that it isn't.**
 21. **A save never replaces anything that this game didn't read or write.**
+22. **The message never leaves me thinking that a soaked sack is aboard.**
 
 ## Other rules
 - The headland is 1,000 m from the meeting. A passage ends sooner if no sack is left to toss.
@@ -59,12 +64,14 @@
   another, three sacks to a line. Only the receipt marks a late sack with its month.
 - A sack that's in the air at the headland is allowed to land, and counts.
 - The crew take two seconds after a landing to bring up the next sack. Space does nothing until then.
-- A sack that hits the plating and drops back into the launch is dry, and can be tossed again.
+- A sack that hits the plating and drops back into the launch is dry, and can be tossed again. The
+  line says just "Letters fell back aboard.", with that sack's name.
 - Any touch on the hull throws the launch off, and spills the last of the island's sacks that's still
   waiting. No more is spilled for five seconds, and the ship's sacks never are.
 - A landing or a strike is reported for two seconds, side by side if there's one of each, unless the
   receipt comes first. A strike within five seconds of a reported one spills nothing, and isn't
-  reported.
+  reported. Once a strike spills the sack that fell back, the line has that strike alone, in its full
+  words.
 - When the last sack has come down, " That's all the mail." follows its message, on the same line.
 - The launch stays on the starboard side, between the line of the ship's side and the shoals 13 m
   out. Reaching the shoals, or that line ahead or astern of the hull, costs nothing.

@@ -12,7 +12,8 @@ pub fn paused() -> Run { loud("Paused. Press P to go on.", :usual) }
 pub fn describe(trip: Passage) -> List<Run> {
   events = trip.news().filter(((_, age)) => age < news_seconds).map(((event, _)) => event)
   if events.is_empty() { return [prompt(trip)] }
-  var line = events.map(event => describe_event(event, shares_line: events.size > 1))
+  landed = if events.last() is some(:landed(sack, _)) { some(sack) } else { none }
+  var line = events.map(event => describe_event(event, landed))
   if trip.is_over() and trip.mail.next() is none { line.push(Run { text: " {advice(:no_sacks)}" }) }
   line
 }
@@ -42,19 +43,27 @@ table advice(refusal: Refusal) -> Str {
   :fetching      => "They're bringing up the next sack."
 }
 
-// A strike that shares its line with a landing comes first, and is told briefly so that both fit.
-fn describe_event(event: Event, shares_line: Bool) -> Run {
+// `landed` is the sack whose landing is on the line, if there is one.
+fn describe_event(event: Event, landed: Sack?) -> Run {
   match event {
     :landed(sack, _) => describe_landing(sack)
-    :struck(some(sack)) if shares_line => loud("Crunch! {sack.label} overboard. ", :red)
-    :struck(some(sack)) => loud("Crunch! You hit the hull. {sack.label} knocked overboard.", :red)
+    :struck(some(sack)) => loud(describe_spill(sack, landed), :red)
     :struck(none) => loud("Crunch! You hit the hull. ", :red)
   }
 }
 
+// A strike that shares its line with a landing comes first, and is told briefly so that both fit.
+fn describe_spill(spilled: Sack, landed: Sack?) -> Text {
+  other = landed else return "Crunch! You hit the hull. {spilled.label} knocked overboard."
+
+  // A late sack can have the name of a new one, and the soaked one mustn't seem to be aboard.
+  is_ambiguous = other.label == spilled.label and other.place is :aboard(_)
+  "Crunch! {if is_ambiguous { "The other " } else { "" }}{spilled.label} overboard. "
+}
+
 fn describe_landing(sack: Sack) -> Run {
   match sack.place {
-    :aboard(_) if sack.is_waiting() => loud("{sack.label} fell back aboard. Try again.", :yellow)
+    :aboard(_) if sack.is_waiting() => loud("{sack.label} fell back aboard.", :yellow)
     :aboard(:ship) => loud("{sack.label} safe in the hatch!", :green)
     :aboard(:launch) => loud("{sack.label} safe in the launch!", :green)
     :water => loud("Splash! {sack.label} in the sea.", :cyan)
@@ -75,7 +84,7 @@ test "a strike and a landing fit on the narrowest line, whichever sacks they're 
   sacks = mail.new_sacks(16)
   spilled = each([none] + sacks.filter(sack => sack.from is :launch).map(sack => some(sack)))
   landed = Sack { ..each(sacks), place: each(:aboard(:launch), :aboard(:ship), :water) }
-  strike = describe_event(:struck(spilled), shares_line: true)
+  strike = describe_event(:struck(spilled), landed)
   expect strike.text.size + describe_landing(landed).text.size <= 79
-  expect describe_event(:struck(spilled), shares_line: false).text.size <= 79
+  expect describe_event(:struck(spilled), landed: none).text.size <= 79
 }

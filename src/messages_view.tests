@@ -54,3 +54,18 @@ test "the line never leaves me thinking that a soaked sack is aboard" (seed: u64
     }
   }
 }
+
+test "a strike shares the line with a sack that fell back, unless it spills that very sack" {
+  (victim, line) = each(
+    (Victim.same, "Crunch! You hit the hull. Letters knocked overboard."),
+    (Victim.other, "Crunch! Parcels overboard. Letters fell back aboard."),
+    (Victim.namesake, "Crunch! The other Letters overboard. Letters fell back aboard."),
+  )
+
+  var trip = tossed_short(load_for(victim), 0)
+  while trip.mail.airborne is not none { trip.advance() }
+  expect line_of(trip) == "Letters fell back aboard."
+  for _ in 0..12 { trip.give(:steer_in) }
+  while not trip.mail.sacks.any(sack => sack.place is :water) { trip.advance() }
+  expect line_of(trip) == line
+}

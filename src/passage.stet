@@ -69,14 +69,18 @@ pub fn Passage.in_season(month: Month, take load: List<Sack>, seed: u64) -> Pass
 
 pub fn Passage.seconds(self) -> F64 { motion.seconds(@steps) }
 
-// The last strike and the last landing, each with how many seconds ago it was.
+// The last strike and the last landing, each with how many seconds ago it was. A landing stops
+// being news once its sack has moved again.
 pub fn Passage.news(self) -> List<(Event, F64)> {
   // A sack that's said to have landed is still where it's said to be.
-  claim every item in result { if item.0 is :landed(sack, _) { @mail.sacks.has(sack) } }
+  claim every item in result {
+    if item.0 is :landed(sack, _) { @mail.sacks.has(sack) }
+  }
 
   [@last_strike, @last_landing]
     .filter_map(news => news)
     .map(news => (news.event, motion.seconds(@steps - news.step)))
+    .filter(((event, _)) => if event is :landed(sack, _) { @mail.sacks.has(sack) } else { true })
 }
 
 pub fn Passage.distance_run(self) -> F64 { @ship.speed() * @seconds() }
