@@ -5,12 +5,6 @@
   strike spills a new one of the same name. They share the line, as different sacks do, but in the
   usual words the soaked one would seem to be aboard, against rule 22. So there the line says "Crunch!
   The other Letters overboard. Letters fell back aboard."
-- **Should R work in a season?** The ticket asks for it at sea and on the receipt, and doesn't mention
-  the season, where rule 16 allows no second tries. So there R does nothing, and the lines of keys
-  don't offer it.
-- **Should R skip the receipt of a passage that's over?** The ticket says that it works at any moment,
-  but rule 13 promises that receipt. So in the second and a half after the end, R shows the receipt
-  at once, and another R starts again.
 
 ## Rules that must always hold
 1. **The water is fair.** The bow pushes me away and the stern sucks me in. How hard depends only on
@@ -53,6 +47,7 @@
   nothing, and the gauges and the distance to the headland keep their last readings. P still pauses.
 - Esc after the end shows the receipt at once, even in a pause. Before the end it gives up a single
   passage, and a passage hasn't ended while a sack is in the air.
+- In a season, the lines of keys don't offer R.
 - Esc or Q before the end of a season's sailing plays out any sack in the air at once, with the orders
   as they stand, and a strike then spills nothing. The line of keys says "Esc end sailing" until the
   end, and then "Esc receipt".

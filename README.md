@@ -10,8 +10,8 @@ passages, or a season of six to win or lose the mail contract.
     stet build
     tmp/main [--logbook FILE]
 
-It needs a terminal of at least 80 by 24, and looks best with 256 colors. A window much larger than
-480 by 135 may run slower than real time.
+It needs a terminal of at least 80 by 24, and looks best with 256 colors. A slow connection or a
+large window can slow the game to less than real time.
 
 ## Playing
 
@@ -29,6 +29,9 @@ Alt with a letter or Space does nothing. A terminal sends Alt and the arrows as 
 it, so the game waits 50 ms after an Esc. A key that follows within that time is taken as Alt and that
 key, and an arrow whose Esc arrives more than 50 ms before the rest is taken as Esc.
 
+A held Enter counts as many presses. On a season's last receipt, it can run on past the final table,
+start a fresh season and cast off July.
+
 The top picture is the view from above, with arrows where the water pushes and pulls. The lower one
 is the view from astern, where dots show how a sack would fly if it left now. On the gauges, ◆ is
 your order, and the bar is how far the engine or the rudder has got.
@@ -37,6 +40,8 @@ your order, and the bar is how far the engine or the rudder has got.
 - You can toss within 4 m of level with the hatch and 6 m of the hull. Those gauges turn green.
 - Each arrow on the WATER gauge takes about one notch of rudder to hold.
 - Closer is easier, but the suction grows, and hitting the hull knocks a sack overboard.
+- Match the ship's pace too. A toss at the wrong pace can miss ahead or astern, though the dots end in
+  the hatch.
 - Begin with the Petrel, where the mate shouts when it's a good moment to toss.
 - To practice a toss, press R, as often as you like. The dropped try counts for nothing. If the passage
   has just ended, R shows its receipt first. Casting off from the harbor brings a new swell.
@@ -124,7 +129,13 @@ tested. Distances and speeds are proved to within rounding.
   and never by a single passage. Its file is only ever read, or replaced whole, and what's written can
   be read back as the same logbook. A file is checked as it's read, for whole sailings whose numbers
   add up. That the game saves on time, and starts from what it saved, even after a kill, a power cut
-  or a failing disk, is only tested. A failed save or a second open game can still lose sailings.
+  or a failing disk, is only tested.
+- **A save** asks to replace the file only if it's missing, or holds the bytes that the game knows.
+  Those are bytes that it has read, or a logbook of its own that it tried to write. That they're the
+  latest such bytes, and that any other file is then left alone, is only tested. A save counts as done
+  only if the write succeeded. That quitting tries again, and tells you if that fails, is only tested.
+- **The news of a landing** is dropped once that sack has moved again. The words on the line are only
+  tested.
 - **The view from above** never draws the launch or its wake over the ship, or the ship over them, at
   any size. In the step of any strike, the launch's shape is within half a meter of the hull's. That
   the pixels show this in any window, in that step or the next, and that along the side the two are

@@ -95,3 +95,7 @@ I saw each of these. No rule forbids them, but they can cost or mislead a player
   makes a season's tosses easier to time. At 80 by 24 it writes about 170 KB a second, and ran at 0.72
   of real time on a connection of 120 KB a second, and 0.37 on one of 60. At 480 by 135, holding a key
   slowed it to as little as 0.42 in my runs. README.md warns only of much larger windows.
+
+## Since then
+The four bugs are fixed, and the owner has settled every question above. README.md and NOTES.md say
+what holds today.
