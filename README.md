@@ -4,7 +4,7 @@ A game for the terminal. The mail ship passes the island at full speed, and you 
 meet it. Get through the bow wave, hold level with the hatch against the suction, and time twelve
 tosses to the rise and fall of the two decks. At the headland, a receipt lists the sacks that were
 exchanged, soaked and missed. A passage takes a little over a minute if you toss every sack as it
-comes, and the headland arrives after 108 to 156 seconds, depending on the ship. Play single
+comes. The headland is 1,000 m on, which is 108 to 156 seconds, depending on the ship. Play single
 passages, or a season of six to win or lose the mail contract.
 
     stet build
