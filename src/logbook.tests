@@ -1,6 +1,6 @@
 import file_details
 import system { FakeDisk }
-import ./fates { Fate }
+import ./helpers/fates { Fate }
 import ./season { Sailing }
 
 with Fs, Disk, FileInfo, FileControl = FakeDisk.new()

@@ -1,5 +1,5 @@
 // Whole passages, steered by a coxswain who has only the player's keys and gauges.
-import ./coxswain { steer }
+import ./helpers/coxswain { steer }
 import ./mail { Receipt }
 import ./messages_view
 import ./month { Month }

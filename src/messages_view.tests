@@ -1,4 +1,4 @@
-import ./coxswain
+import ./helpers/coxswain
 import ./mail
 
 // Holds close to the Petrel's hatch, and tosses the first sack so that it drops back into the

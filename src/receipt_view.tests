@@ -1,4 +1,4 @@
-import ./fates { Fate }
+import ./helpers/fates { Fate }
 import ./season { Season }
 
 // August's receipt at 80 by 24, without its margin, after a July that left this many sacks waiting.

@@ -1,7 +1,7 @@
 import extra/tui
-import ./above { Above }
-import ./astern { Astern }
-import ./coxswain
+import ./helpers/above { Above }
+import ./helpers/astern { Astern }
+import ./helpers/coxswain
 import ./decks { Vessel }
 import ./mail
 import ./month { Month }

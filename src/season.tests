@@ -1,5 +1,5 @@
 import random
-import ./fates { Fate }
+import ./helpers/fates { Fate }
 
 // Returns the sailing's row: delivered, soaked, returned and waiting.
 fn Season.sail(edit self, ends: [Fate]) -> [Int; 4] {

@@ -1,4 +1,4 @@
-import ./coxswain
+import ./helpers/coxswain
 
 // Lets the Petrel come up until its hatch is level with a launch that has steered in.
 fn level_with_hatch() -> Passage {

@@ -1,8 +1,8 @@
 // A Session runs the view with no terminal.
 import system { FakeDisk }
-import ./above { Above }
-import ./astern { Area, Astern }
-import ./coxswain
+import ./helpers/above { Above }
+import ./helpers/astern { Area, Astern }
+import ./helpers/coxswain
 import ./logbook
 import ./mate
 import ./passage { Passage }

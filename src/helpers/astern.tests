@@ -1,8 +1,8 @@
 // Reads the view from astern back from a whole screen, by its colors, as a player sees it.
 import extra/tui { Color, Frame }
-import ./gauges_view
-import ./passage { Passage }
-import ./picture { Ink }
+import ../gauges_view
+import ../passage { Passage }
+import ../picture { Ink }
 import ./pixels
 
 // A rectangle of pixels. `right` and `bottom` are just outside it.

@@ -1,5 +1,5 @@
 // Sailings for tests, in which each sack ends as the test says.
-import ./mail { Sack }
+import ../mail { Sack }
 
 pub type Fate = exchanged | soaked | missed
 

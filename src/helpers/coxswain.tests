@@ -1,6 +1,6 @@
 // A coxswain for tests, who holds the launch level with the hatch at a chosen gap.
-import ./launch
-import ./passage { Order, Passage }
+import ../launch
+import ../passage { Order, Passage }
 
 pub fn steer(edit trip: Passage, gap: F64) {
   for order in orders(trip, gap) { trip.give(order) }

@@ -1,7 +1,7 @@
 // Reads the view from above back from the screen, by its colors, as a player sees it.
 import extra/tui { Color, Frame }
-import ./passage { Passage }
-import ./picture { Ink }
+import ../passage { Passage }
+import ../picture { Ink }
 import ./pixels
 
 // The colors of the pixels, in rows from the top. The picture is 112 m wide and 27 m high.
