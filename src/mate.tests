@@ -4,7 +4,7 @@ import ./mail { Receipt }
 import ./messages_view
 import ./month { Month }
 
-// The coxswain looks at the gauges every 0.4 seconds, and takes `delay` steps to press Space.
+// The player takes `delay` steps to press Space.
 fn play(
   mail_ship: Ship,
   seed: u64,
@@ -15,7 +15,7 @@ fn play(
   var trip = Passage.new(mail_ship, seed), toss_at: Int? = none
   loop {
     if trip.receipt() is some(receipt) { return receipt }
-    if trip.steps % 20 == 0 { steer(edit trip, gap) }
+    steer(edit trip, gap)
     if toss_at is none and trip.refusal() is none and wants_toss(trip) {
       toss_at = trip.steps + delay
     }
@@ -39,7 +39,7 @@ test "good steering and timing exchange every sack with every ship" {
 fn play_by_the_call(take trip: Passage, delay: Int) -> Receipt {
   loop {
     if trip.receipt() is some(receipt) { return receipt }
-    if trip.steps % 20 == 0 { steer(edit trip, 3.5) }
+    steer(edit trip, 3.5)
     if is_good_moment(trip) {
       for _ in 0..delay { trip.advance() }
       trip.give(:toss)

@@ -6,11 +6,7 @@ import ./mail
 fn tossed_short(take load: List<Sack>, seed: u64) -> Passage {
   var trip = Passage.in_season(:august, load, seed)
   while not trip.is_over() {
-    if trip.steps % 20 == 0 {
-      coxswain.steer(edit trip, if trip.steps < 2000 { 2.0 } else { 0.7 })
-    }
-
-    trip.advance()
+    coxswain.hold_station(edit trip, if trip.steps < 2000 { 2.0 } else { 0.7 })
     if trip.launch.gap > 0.8 or trip.refusal() is not none { continue }
 
     var tossed = copy trip

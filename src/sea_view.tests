@@ -1,7 +1,7 @@
 import extra/tui
 import ./helpers/above { Above }
 import ./helpers/astern { Astern }
-import ./helpers/coxswain
+import ./helpers/coxswain { on_station }
 import ./decks { Vessel }
 import ./mail
 import ./month { Month }
@@ -17,8 +17,7 @@ fn watch_approach(size: (Int, Int), mail_ship: Ship, seed: u64, from: Vessel) {
   var trip = Passage.new(mail_ship, seed), next_look = 0
   var gaps = List<F64>(), hatch_edges = Set<Int>()
   while trip.seconds() < 90.0 {
-    if trip.steps % 20 == 0 { coxswain.steer(edit trip, 10.0 - trip.seconds() / 9.0) }
-    trip.advance()
+    coxswain.hold_station(edit trip, 10.0 - trip.seconds() / 9.0)
     if trip.refusal() is not none { continue }
     if trip.mail.next()?.from != from {
       trip.give(:toss)
@@ -52,17 +51,6 @@ test "both decks are seen in windows that are slightly tall, very tall and very 
   watch_approach(each((80, 38), (80, 400), (600, 24)), :northern_star, 0, each(Vessel.all))
 }
 
-// Holds station by the hatch for 40 seconds.
-fn on_station(mail_ship: Ship, seed: u64) -> Passage {
-  var trip = Passage.new(mail_ship, seed)
-  while trip.steps < 2000 {
-    if trip.steps % 20 == 0 { coxswain.steer(edit trip, 2.0) }
-    trip.advance()
-  }
-
-  trip
-}
-
 fn message_on_screen(trip: Passage) -> Text {
   var screen = Frame.new((80, 24))
   draw(edit screen, trip, false)
@@ -84,11 +72,7 @@ test "a sack that's spilled just before, as or just after another lands is repor
 
 test "a strike just before the headland is reported for two seconds, and no longer" {
   var trip = Passage.new(:petrel, 0)
-  while trip.steps < 7600 {
-    if trip.steps % 20 == 0 { coxswain.steer(edit trip, 2.0) }
-    trip.advance()
-  }
-
+  while trip.steps < 7600 { coxswain.hold_station(edit trip, 2.0) }
   for _ in 0..6 { trip.give(:steer_in) }
   while trip.news().is_empty() { trip.advance() }
   for _ in 0..99 { trip.advance() }
@@ -133,7 +117,7 @@ test "whatever becomes of a sack is on the screen for two seconds, whatever else
 fn played_out(mail_ship: Ship, seed: u64, tosses: Bool) -> Passage {
   var trip = Passage.new(mail_ship, seed)
   while not trip.is_over() {
-    if trip.steps % 20 == 0 { coxswain.steer(edit trip, 3.5) }
+    coxswain.steer(edit trip, 3.5)
     if tosses { trip.give(:toss) }
     trip.advance()
   }
@@ -203,12 +187,7 @@ test "the line says that's all the mail exactly when every sack has come down" (
   var trip = Passage.new(:petrel, seed)
   while trip.steps_since_end < 75 {
     to_go = 7777 - trip.steps
-    if to_go < ram_lead {
-      trip.give(:steer_in)
-    } else if trip.steps % 20 == 0 {
-      coxswain.steer(edit trip, 2.0)
-    }
-
+    if to_go < ram_lead { trip.give(:steer_in) } else { coxswain.steer(edit trip, 2.0) }
     if trip.mail.next()?.label != "Tea" or to_go <= lead { trip.give(:toss) }
     trip.advance()
     if to_go > 200 or trip.steps % 10 != 0 { continue }
@@ -226,7 +205,7 @@ test "the line says that's all the mail exactly when every sack has come down" (
 test "the longest last line fits the narrowest window" {
   var trip = on_station(:petrel, 0)
   while trip.mail.next()?.label != "Tax returns" or trip.refusal() is not none {
-    if trip.steps % 20 == 0 { coxswain.steer(edit trip, 2.0) }
+    coxswain.steer(edit trip, 2.0)
     if trip.mail.next()?.label != "Tax returns" { trip.give(:toss) }
     trip.advance()
   }
@@ -245,12 +224,7 @@ type Notches = Int where -6 <= it <= 6
 
 // Steers for the hull from far out, and looks at the screen just before, at and after each strike.
 fn watch_strikes(size: (Int, Int), mail_ship: Ship, engine: Int) {
-  var trip = Passage.new(mail_ship, 0), strikes = 0, struck_at = -99
-  while trip.steps < 2000 {
-    if trip.steps % 20 == 0 { coxswain.steer(edit trip, 8.0) }
-    trip.advance()
-  }
-
+  var trip = on_station(mail_ship, 0, gap: 8.0), strikes = 0, struck_at = -99
   for _ in 0..engine.abs() {
     trip.give(if engine > 0 { :faster } else { :slower })
   }
@@ -360,7 +334,7 @@ test "the longest last lines of a load of sixteen fit the narrowest window" {
   kept_back = if spills_lace { "Lace" } else { "Almanacs" }
   var trip = Passage.in_season(:august, mail.new_sacks(16), 0)
   while trip.mail.next()?.label != kept_back or trip.refusal() is not none {
-    if trip.steps % 20 == 0 { coxswain.steer(edit trip, 2.0) }
+    coxswain.steer(edit trip, 2.0)
     if trip.mail.next()?.label != kept_back { trip.give(:toss) }
     trip.advance()
   }

@@ -34,14 +34,10 @@ test "the dotted path is the one that the sack then flies" {
 }
 
 test "a spilled sack still makes its splash when another lands in the same step" {
-  var trip = Passage.new(:petrel, 0)
-  for step in 0..2140 {
-    if step < 2000 and step % 20 == 0 { coxswain.steer(edit trip, 2.0) }
-    if step == 2000 {
-      for _ in 0..6 { trip.give(:steer_in) }
-    }
-
-    if step == 2105 { trip.give(:toss) }
+  var trip = coxswain.on_station(:petrel, 0)
+  for _ in 0..6 { trip.give(:steer_in) }
+  for step in 0..140 {
+    if step == 105 { trip.give(:toss) }
     trip.advance()
   }
 

@@ -271,11 +271,7 @@ test "a pause after the headland holds the sea still, and the receipt back" {
 
 // Has the coxswain hold the launch this far from the hatch for one more step.
 fn Game.hold_station(edit self, gap: F64) {
-  trip = @trip()
-  if trip.steps % 20 == 0 {
-    for order in coxswain.orders(trip, gap) { @app.give(order) }
-  }
-
+  for order in coxswain.orders(@trip(), gap) { @app.give(order) }
   @app.advance()
 }
 
