@@ -1,5 +1,6 @@
 // Whole passages, steered by a coxswain who has only the player's keys and gauges.
 import ./helpers/coxswain { steer }
+import ./helpers/tosses { toss_and_land }
 import ./mail { Receipt }
 import ./messages_view
 import ./month { Month }
@@ -42,10 +43,7 @@ fn play_by_the_call(take trip: Passage, delay: Int) -> Receipt {
     steer(edit trip, 3.5)
     if is_good_moment(trip) {
       for _ in 0..delay { trip.advance() }
-      trip.give(:toss)
-      index = trip.mail.airborne?.index else panic("the toss was refused")
-      while trip.mail.airborne is not none { trip.advance() }
-      expect trip.mail.sacks[index].is_exchanged()
+      expect toss_and_land(edit trip).is_exchanged()
     }
 
     trip.advance()

@@ -1,4 +1,5 @@
 import ./helpers/coxswain
+import ./helpers/tosses { let_land, would_fall_back }
 import ./mail
 
 // Holds close to the Petrel's hatch, and tosses the first sack so that it drops back into the
@@ -7,13 +8,10 @@ fn tossed_short(take load: List<Sack>, seed: u64) -> Passage {
   var trip = Passage.in_season(:august, load, seed)
   while not trip.is_over() {
     coxswain.hold_station(edit trip, if trip.steps < 2000 { 2.0 } else { 0.7 })
-    if trip.launch.gap > 0.8 or trip.refusal() is not none { continue }
-
-    var tossed = copy trip
-    tossed.give(:toss)
-    var landed = copy tossed
-    while landed.mail.airborne is not none { landed.advance() }
-    if landed.mail.sacks == trip.mail.sacks { return tossed }
+    if trip.launch.gap <= 0.8 and trip.refusal() is none and would_fall_back(trip) {
+      trip.give(:toss)
+      return trip
+    }
   }
 
   panic("no toss would drop back")
@@ -59,7 +57,7 @@ test "a strike shares the line with a sack that fell back, unless it spills that
   )
 
   var trip = tossed_short(load_for(victim), 0)
-  while trip.mail.airborne is not none { trip.advance() }
+  let_land(edit trip)
   expect line_of(trip) == "Letters fell back aboard."
   for _ in 0..12 { trip.give(:steer_in) }
   while not trip.mail.sacks.any(sack => sack.place is :water) { trip.advance() }

@@ -1,3 +1,5 @@
+import ./helpers/tosses { let_land, toss_and_land }
+
 test "the ship reaches the headland on time, whatever the launch does" (orders: List<Order>) {
   var trip = Passage.new(:corinna, 0)
   for order in orders { trip.give(order) }
@@ -70,7 +72,7 @@ test "one sack flies at a time, and the next takes two seconds to bring up" {
   trip.give(:toss)
   trip.give(:toss)
   expect trip.refusal() == :sack_in_air and trip.mail.next()?.label == "Newspapers"
-  while trip.mail.airborne is not none { trip.advance() }
+  let_land(edit trip)
   trip.run(99)
   expect trip.refusal() == :fetching
   trip.run(1)
@@ -196,15 +198,9 @@ test "a toss crosses exactly when its true path meets the other deck, to within 
   var trip = Passage { ..Passage.new(mail_ship, seed), launch: boat, mail: sacks }
   while trip.steps < 200 and trip.refusal() is none and trip.mail.next()?.from == from {
     var tossed = copy trip
-    tossed.give(:toss)
-    index = tossed.mail.airborne?.index else panic("it wasn't tossed")
-    while tossed.mail.airborne is not none { tossed.advance() }
-
+    sack = toss_and_land(edit tossed)
     margin = trip.true_margin(from)
-    if margin.abs() > 0.002 {
-      expect tossed.mail.sacks[index].is_exchanged() == (margin > 0.0)
-    }
-
+    if margin.abs() > 0.002 { expect sack.is_exchanged() == (margin > 0.0) }
     trip.advance()
   }
 }
@@ -226,6 +222,6 @@ test "a strike after a passage was ended spills nothing" {
   expect trip.mail_if_ended().sacks[1..] == trip.mail.sacks[1..]
 
   // Had it gone on, the strike would have come before the landing.
-  while trip.mail.airborne is not none { trip.advance() }
+  let_land(edit trip)
   expect trip.mail.sacks[10].place is :water
 }

@@ -3,6 +3,7 @@ import system { FakeDisk }
 import ./helpers/above { Above }
 import ./helpers/astern { Area, Astern }
 import ./helpers/coxswain
+import ./helpers/tosses { splash_spot, would_fall_back, would_splash }
 import ./logbook
 import ./mate
 import ./passage { Passage }
@@ -291,19 +292,6 @@ fn last_sack_landed(wants_tea: fn(Passage) -> Bool) -> Game {
   game
 }
 
-// Says whether a sack that's tossed now would fall in the sea, clear of the launch.
-fn would_splash(take trip: Passage) -> Bool {
-  trip.give(:toss)
-  while trip.mail.airborne is not none { trip.advance() }
-  splash_spot(trip) is some(out) and (out - trip.decks().launch.at.out).abs() > 1.0
-}
-
-// How far from the ship's side the last sack fell in the sea, if it did.
-fn splash_spot(trip: Passage) -> F64? {
-  (:landed(sack, at), _) = try trip.news().last() else return none
-  if sack.place is :water { at.out } else { none }
-}
-
 test "a last sack that's soaked makes its splash" {
   var game = last_sack_landed(trip => would_splash(trip))
   out = splash_spot(game.trip()) else panic("it wasn't soaked")
@@ -460,14 +448,6 @@ fn Game.toss(edit self, count: Int, wants_toss: fn(Passage) -> Bool) {
     @app.give(:toss)
     while @trip().mail.airborne is not none { @app.advance() }
   }
-}
-
-// Says whether a sack that's tossed now would drop back into the launch.
-fn would_fall_back(take trip: Passage) -> Bool {
-  sack = copy trip.mail.next()
-  trip.give(:toss)
-  while trip.mail.airborne is not none { trip.advance() }
-  trip.mail.next() == sack
 }
 
 test "a sack that falls back and is then spilled is only said to be overboard" {
