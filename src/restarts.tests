@@ -4,16 +4,17 @@ import server/scenarios {
   HostProcess, becomes_true, main_host, read_file_bytes, run_command, start_command, wait,
   write_file,
 }
+import ./helpers/screens { words_of }
 import ./main
 
 const home = ["HOME=/home/ann"]
 const usual_file = "/home/ann/.mailship"
 
-// The lines on the terminal, with one space between words.
-fn screen(game: HostProcess) -> List<Text> {
+// What words_of reads on the game's terminal.
+fn words_on(game: HostProcess) -> List<Text> {
   var pane = tui.Pane.new(80, 24, 0)
   _ = pane.push(game.terminal_output().bytes)
-  pane.frame(0).text().lines().map(line => line.words().list().join(" "))
+  words_of(pane.frame(0).text())
 }
 
 // It pauses after each Esc, since with a key right behind it that would be Alt.
@@ -24,7 +25,7 @@ fn press(game: HostProcess, keys: Str) -> List<Text> {
   }
 
   wait(400ms)
-  screen(game)
+  words_on(game)
 }
 
 fn open_season(arguments: Str = "") -> HostProcess {
@@ -53,8 +54,8 @@ test "the logbook is in the home folder, unless --logbook names another" with sc
     expect read_file_bytes(usual_file) is none
     _ = press(open_season(), "{skip}q")
     expect read_file_bytes(usual_file) is not none
-    expect screen(open_season()).has("August Petrel - - - -")
-    expect screen(open_season("--logbook other")).has("August Petrel 0 0 12 16")
+    expect words_on(open_season()).has("August Petrel - - - -")
+    expect words_on(open_season("--logbook other")).has("August Petrel 0 0 12 16")
   })
 }
 
@@ -72,7 +73,7 @@ test "Q at sea counts the sailing, and Ctrl-C or a kill leaves it still to be sa
     }
 
     expect game.wait_for_exit(1s) is not none
-    expect screen(open_season())
+    expect words_on(open_season())
       .has(if way == "q" { "July Petrel 0 0 0 12" } else { "July Petrel - - - -" })
   })
 }
@@ -84,7 +85,7 @@ test "Alt and a letter leaves me at sea, and Esc alone ends the sailing" with sc
     for key in ["d", " ", "q"] {
       game.type_text("\x1b{key}")
       wait(1s)
-      expect screen(game).any(line => line.contains("ENGINE") and line.ends_with(" 7.8 kn"))
+      expect words_on(game).any(line => line.contains("ENGINE") and line.ends_with(" 7.8 kn"))
     }
 
     expect read_file_bytes(usual_file) is none
@@ -93,7 +94,7 @@ test "Alt and a letter leaves me at sea, and Esc alone ends the sailing" with sc
     _ = press(game, "\r\x1bs\r")
     game.type_text("\x1bd")
     wait(1s)
-    expect screen(game)[0].starts_with("RMS Petrel")
+    expect words_on(game)[0].starts_with("RMS Petrel")
   })
 }
 
@@ -128,7 +129,7 @@ test "after a save fails, the page says so, and the next sailing tries again" wi
     august = press(game, skip)
     expect august.has("August Petrel 0 0 12 16")
       and not august.has("The logbook couldn't be saved.")
-    expect screen(open_season()) == august
+    expect words_on(open_season()) == august
   })
 }
 
@@ -173,7 +174,7 @@ test "quitting tries an unsaved logbook once more" with scenarios {
     write_file("nope/other", "")
     (key, code) = each(("q", 0), (ctrl_c, 130))
     expect quit(game, key) == (code, "")
-    expect screen(open_season("--logbook nope/book")).has("July Petrel 0 0 0 12")
+    expect words_on(open_season("--logbook nope/book")).has("July Petrel 0 0 0 12")
   })
 }
 
@@ -194,7 +195,7 @@ test "a signal that stops the game gives an unsaved logbook its last try too" wi
     write_file("nope/other", "")
     game.signal(each(:term, :hup))
     expect game.wait_for_exit(1s) is not none
-    expect screen(open_season("--logbook nope/book")).has("July Petrel 0 0 0 12")
+    expect words_on(open_season("--logbook nope/book")).has("July Petrel 0 0 0 12")
   })
 }
 
@@ -246,7 +247,7 @@ test "with two games open, the second doesn't wipe out the first one's season" w
     expect page.has("July Petrel 0 0 0 12") and page.has("August Petrel - - - -")
     expect page.has("The logbook couldn't be saved.")
     expect quit(second, "q") == (1, not_saved(usual_file))
-    expect screen(open_season()) == ending
+    expect words_on(open_season()) == ending
   })
 }
 
@@ -260,7 +261,7 @@ test "notes that are written to the file are left alone, until they're removed" 
     scenarios.remove_file("b")
     expect not press(game, skip).has("The logbook couldn't be saved.")
     expect quit(game, "q") == (0, "")
-    page = screen(open_season("--logbook b"))
+    page = words_on(open_season("--logbook b"))
     expect page.has("July Petrel 0 0 0 12") and page.has("August Petrel 0 0 12 16")
   })
 }
@@ -274,7 +275,7 @@ fn check_save(game: HostProcess, edit known: List<u8>?) {
   before = read_file_bytes(usual_file)
   page = press(game, skip)
   if before is none or before == known {
-    expect screen(open_season()) == page
+    expect words_on(open_season()) == page
     known = read_file_bytes(usual_file)
   } else {
     expect read_file_bytes(usual_file) == before and page.has("The logbook couldn't be saved.")
@@ -316,7 +317,7 @@ test "of two games that save at once, one does and the other is told" with scena
     for game in [first, second] { game.type_text("q") }
     expect [first, second].map(game => quit(game, "")).sorted()
       == [(0, ""), (1, not_saved(usual_file))]
-    expect screen(open_season()).has("July Petrel 0 0 0 12")
+    expect words_on(open_season()).has("July Petrel 0 0 0 12")
   })
 }
 
@@ -335,7 +336,7 @@ test "whatever fails while two games save, the logbook opens with whole sailings
       wait(2s)
     })
 
-    page = screen(open_season())
+    page = words_on(open_season())
     expect page.has("July Petrel 0 0 0 12")
     expect [
       ["August Petrel - - - -", "September Corinna - - - -"],

@@ -2,6 +2,7 @@ import extra/tui
 import ./helpers/above { Above }
 import ./helpers/astern { Astern }
 import ./helpers/coxswain { on_station }
+import ./helpers/screens { gauges, message, sea_screen }
 import ./decks { Vessel }
 import ./mail
 import ./month { Month }
@@ -22,9 +23,7 @@ fn watch_approach(size: (Int, Int), mail_ship: Ship, seed: u64, from: Vessel) {
     if trip.mail.next()?.from != from {
       trip.give(:toss)
     } else if trip.steps >= next_look {
-      var screen = Frame.new(size)
-      draw(edit screen, trip, false)
-      seen = Astern.on(screen)
+      seen = Astern.on(sea_screen(trip, size))
       expect seen.fault(trip) is none
       gaps.push(trip.launch.gap)
       hatch_edges.add(seen.find(:lamp)?.left else panic("the hatch was seen"))
@@ -51,12 +50,6 @@ test "both decks are seen in windows that are slightly tall, very tall and very 
   watch_approach(each((80, 38), (80, 400), (600, 24)), :northern_star, 0, each(Vessel.all))
 }
 
-fn message_on_screen(trip: Passage) -> Text {
-  var screen = Frame.new((80, 24))
-  draw(edit screen, trip, false)
-  screen.text().lines()[22].trim()
-}
-
 test "a sack that's spilled just before, as or just after another lands is reported with it" {
   var trip = on_station(:petrel, 0)
   for _ in 0..6 { trip.give(:steer_in) }
@@ -67,7 +60,8 @@ test "a sack that's spilled just before, as or just after another lands is repor
   }
 
   expect trip.mail.sacks[0].is_exchanged() and trip.mail.sacks[10].place is :water
-  expect message_on_screen(trip) == "Crunch! Tax returns overboard. Letters safe in the hatch!"
+  expect message(sea_screen(trip).text())
+    == "Crunch! Tax returns overboard. Letters safe in the hatch!"
 }
 
 test "a strike just before the headland is reported for two seconds, and no longer" {
@@ -76,9 +70,9 @@ test "a strike just before the headland is reported for two seconds, and no long
   for _ in 0..6 { trip.give(:steer_in) }
   while trip.news().is_empty() { trip.advance() }
   for _ in 0..99 { trip.advance() }
-  expect trip.is_over() and message_on_screen(trip).starts_with("Crunch!")
+  expect trip.is_over() and message(sea_screen(trip).text()).starts_with("Crunch!")
   trip.advance()
-  expect message_on_screen(trip) == "The headland! The ship stands out to sea."
+  expect message(sea_screen(trip).text()) == "The headland! The ship stands out to sea."
 }
 
 type TossStep = Int where 0 <= it <= 200
@@ -100,13 +94,13 @@ test "whatever becomes of a sack is on the screen for two seconds, whatever else
 
     // It looks when some news is fresh, and when some is about to be two seconds old.
     if settled_at.any((_, at) => step - at is 0 | 99) {
-      message = message_on_screen(trip)
+      line = message(sea_screen(trip).text())
       for label, at in settled_at {
-        if step - at < 100 { expect message.contains(label) }
+        if step - at < 100 { expect line.contains(label) }
       }
 
       // It isn't cut off by the edge of the screen.
-      expect message.ends_with(".") or message.ends_with("!")
+      expect line.ends_with(".") or line.ends_with("!")
     }
   }
 
@@ -129,14 +123,13 @@ fn played_out(mail_ship: Ship, seed: u64, tosses: Bool) -> Passage {
 type Parts { above: List<List<tui.Run>>, astern: Astern, heading: Text, gauges: List<List<Char>> }
 
 fn Parts.of(trip: Passage) -> Parts {
-  var screen = Frame.new((80, 24))
-  draw(edit screen, trip, false)
+  screen = sea_screen(trip)
   text = screen.text()
   Parts {
     above: screen.runs()[1..11],
     astern: Astern.on(screen),
     heading: text.lines()[0],
-    gauges: text.lines()[11..22].map(line => copy line.pad_end(80).char_list()[42..]),
+    gauges: gauges(text),
   }
 }
 
@@ -192,12 +185,12 @@ test "the line says that's all the mail exactly when every sack has come down" (
     trip.advance()
     if to_go > 200 or trip.steps % 10 != 0 { continue }
 
-    message = message_on_screen(trip)
+    line = message(sea_screen(trip).text())
     if trip.mail.sacks.all(sack => sack.is_exchanged() or sack.place is :water) {
-      expect message.ends_with("Tea safe in the launch! That's all the mail.")
-        or message.ends_with("Splash! Tea in the sea. That's all the mail.")
+      expect line.ends_with("Tea safe in the launch! That's all the mail.")
+        or line.ends_with("Splash! Tea in the sea. That's all the mail.")
     } else {
-      expect not message.contains("all the mail")
+      expect not line.contains("all the mail")
     }
   }
 }
@@ -216,7 +209,7 @@ test "the longest last line fits the narrowest window" {
     trip.advance()
   }
 
-  expect message_on_screen(trip)
+  expect message(sea_screen(trip).text())
     == "Crunch! Tax returns overboard. Tea safe in the launch! That's all the mail."
 }
 
@@ -238,8 +231,7 @@ fn watch_strikes(size: (Int, Int), mail_ship: Ship, engine: Int) {
     is_about_to_strike = boat.gap + 0.06 * boat.drift < 0.0
     if not (is_about_to_strike or trip.steps - struck_at is 0 | 10 | 25) { continue }
 
-    var screen = Frame.new(size)
-    draw(edit screen, trip, false)
+    screen = sea_screen(trip, size)
     seen = Above.on(screen)
     expect seen.fault(trip) is none
     astern = Astern.on(screen)
@@ -290,9 +282,7 @@ fn watch_ends(size: (Int, Int), mail_ship: Ship, faster: Faster, opens_at: Secon
     }
 
     if trip.steps - struck_at > 1 { continue }
-    var screen = Frame.new(size)
-    draw(edit screen, trip, false)
-    seen = Above.on(screen)
+    seen = Above.on(sea_screen(trip, size))
     expect seen.fault(trip) is none and seen.clearance(trip, less_pixels: 1) <= 0.5
   }
 
@@ -319,8 +309,7 @@ test "the farthest strikes aft and forward are seen at the hull, in windows of e
 
 test "a sailing's heading names its month, and the gauges show the largest load" {
   month = each(Month.all)
-  var screen = Frame.new((80, 24))
-  draw(edit screen, Passage.in_season(month, mail.new_sacks(16) + mail.new_sacks(12), 0), false)
+  screen = sea_screen(Passage.in_season(month, mail.new_sacks(16) + mail.new_sacks(12), 0))
   lines = screen.text().lines().map(line => Text(line.trim()))
   expect lines[0].starts_with("{month.title}: RMS {month.ship.title}, ")
   expect lines[0].ends_with("·· headland 1000 m")
@@ -345,5 +334,6 @@ test "the longest last lines of a load of sixteen fit the narrowest window" {
     trip.advance()
   }
 
-  expect message_on_screen(trip) == "{crunch} Almanacs safe in the launch! That's all the mail."
+  expect message(sea_screen(trip).text())
+    == "{crunch} Almanacs safe in the launch! That's all the mail."
 }

@@ -3,6 +3,7 @@ import system { FakeDisk }
 import ./helpers/above { Above }
 import ./helpers/astern { Area, Astern }
 import ./helpers/coxswain
+import ./helpers/screens { gauges, message, words_of }
 import ./helpers/tosses { splash_spot, would_fall_back, would_splash }
 import ./logbook
 import ./mate
@@ -36,6 +37,12 @@ fn Game.wait(edit self, frames: Int) -> Text {
   }
 
   @frame().text()
+}
+
+// Lets the passage run until its receipt shows, and returns that.
+fn Game.run_out(edit self) -> Text {
+  while @app.scene is :at_sea(_) { @app.advance() }
+  @press("")
 }
 
 fn Game.trip(self) -> Passage {
@@ -119,20 +126,12 @@ test "Space does nothing away from the hatch, and the screen says why" {
 test "the receipt appears at the headland, and stays until Enter" {
   var game = Game {}
   _ = game.press("ss\r")
-  while game.app.scene is :at_sea(_) { game.app.advance() }
+  _ = game.run_out()
   screen = game.press(" ")
   expect screen.contains("Alongside RMS Northern Star")
   expect screen.contains("EXCHANGED 0             SOAKED 0                MISSED 12")
   expect screen.contains("↑ Letters") and screen.contains("↓ Tea")
   expect game.press("\r").contains("> RMS Northern Star")
-}
-
-// Chooses a ship, presses ↑ this many times at once, and returns the lines of the receipt.
-fn receipt_after(choice: Str, presses: Int) -> List<Text> {
-  var game = Game {}
-  _ = game.press("{choice}\r{up.repeat(presses)}")
-  while game.app.scene is :at_sea(_) { game.app.advance() }
-  game.press("").lines().map(line => Text(line.trim()))
 }
 
 test "a launch that only hits the hull is told that nothing got through" {
@@ -142,19 +141,25 @@ test "a launch that only hits the hull is told that nothing got through" {
     ("", 4, "EXCHANGED 0             SOAKED 4                MISSED 8"),
   )
 
-  lines = receipt_after(choice, presses)
+  var game = Game {}
+  _ = game.press("{choice}\r{up.repeat(presses)}")
+  lines = game.run_out().lines().map(line => Text(line.trim()))
   expect lines[4] == counts
   expect lines[20] == "Nothing got through, and some of it got wet."
 }
 
 test "a launch that soaks five sacks is told about the fish" {
-  lines = receipt_after("", 6)
+  var game = Game {}
+  _ = game.press("\r{up.repeat(6)}")
+  lines = game.run_out().lines().map(line => Text(line.trim()))
   expect lines[4] == "EXCHANGED 0             SOAKED 5                MISSED 7"
   expect lines[20] == "The fish are now very well informed."
 }
 
 test "a launch that's left alone is told that the mail will keep" {
-  lines = receipt_after("", 0)
+  var game = Game {}
+  _ = game.press("\r")
+  lines = game.run_out().lines().map(line => Text(line.trim()))
   expect lines[4] == "EXCHANGED 0             SOAKED 0                MISSED 12"
   expect lines[20] == "The passengers waved. The mail will keep until next month."
 }
@@ -202,12 +207,6 @@ test "the decks keep their places at 80 by 24 and at 130 by 40" {
   seen = Astern.on(game.frame())
   expect seen.fault(game.trip()) is none
   expect seen.find(:lamp) == hatch and seen.find(:launch) == boat
-}
-
-fn message(screen: Str) -> Text { screen.lines()[22].trim() }
-
-fn gauges(screen: Str) -> List<List<Char>> {
-  screen.lines()[11..22].map(line => copy line.pad_end(80).char_list()[42..])
 }
 
 // Leaves the launch alone beside the Northern Star, and stops a second before the headland.
@@ -346,8 +345,7 @@ test "a launch that keeps hitting the hull is always seen, and never over the sh
   }
 
   expect game.trip().mail.sacks.count(sack => sack.place is :water) == 5
-  while game.app.scene is :at_sea(_) { game.app.advance() }
-  expect game.press("").contains("EXCHANGED 0             SOAKED 5                MISSED 7")
+  expect game.run_out().contains("EXCHANGED 0             SOAKED 5                MISSED 7")
 }
 
 test "a launch that strikes at the very stern is seen against it" {
@@ -361,7 +359,7 @@ test "a launch that strikes at the very stern is seen against it" {
   expect (game.trip().seconds() - 55.8).abs() < 0.1 and screen.contains("HATCH  40.6 m ahead")
   expect screen.contains("Crunch! You hit the hull. Parcels knocked overboard.")
   expect Above.on(game.frame()).clearance(game.trip()) == 0.0
-  expect game.run_out().has("EXCHANGED 0 SOAKED 5 MISSED 7")
+  expect words_of(game.run_out()).has("EXCHANGED 0 SOAKED 5 MISSED 7")
 }
 
 // Starts the game with whatever logbook has been saved, and opens the season.
@@ -370,15 +368,6 @@ fn on_season_page() -> Game {
   var game = Game { app: App.new(1, book, known) }
   _ = game.press("w\r")
   game
-}
-
-// The lines of a screen, with one space between words.
-fn words_of(screen: Str) -> List<Text> { screen.lines().map(line => line.words().list().join(" ")) }
-
-// Lets the passage run until its receipt shows.
-fn Game.run_out(edit self) -> List<Text> {
-  while @app.scene is :at_sea(_) { @app.advance() }
-  words_of(@press(""))
 }
 
 test "the season's page starts with nothing sailed, and single passages leave it so" {
@@ -401,7 +390,7 @@ test "the season's page starts with nothing sailed, and single passages leave it
   expect page.contains("Lose 15, and you lose the contract.")
   expect game.press("\x1b").contains("> The season")
   _ = game.press("s\r")
-  expect game.run_out().has("Enter back to the harbor R again Q quit")
+  expect words_of(game.run_out()).has("Enter back to the harbor R again Q quit")
   expect game.press("\r\r\x1b").contains("> RMS Petrel")
   expect game.press("w\r") == page and not Fs.files.has("book")
 }
@@ -409,7 +398,7 @@ test "the season's page starts with nothing sailed, and single passages leave it
 test "strikes spill the last of the island's sacks, and the season ends when 15 are lost" {
   var game = on_season_page()
   _ = game.press("\r{up.repeat(6)}")
-  expect game.run_out().has("Alongside RMS Petrel, at 12.5 knots, in July")
+  expect words_of(game.run_out()).has("Alongside RMS Petrel, at 12.5 knots, in July")
   page = words_of(game.press(each("\r", "\x1b")))
   expect page.has("July Petrel 0 5 0 7")
   expect page.has("Next is August, the Petrel, with 23 sacks, 7 of them late.")
@@ -417,7 +406,7 @@ test "strikes spill the last of the island's sacks, and the season ends when 15 
   sea = words_of(game.press("\r{up.repeat(6)}"))
   expect sea[0].starts_with("August: RMS Petrel")
   expect sea[19].ends_with("OURS{" ■".repeat(9)}") and sea[20].ends_with("THEIRS{" ■".repeat(14)}")
-  expect game.run_out()[4..15] == [
+  expect words_of(game.run_out())[4..15] == [
     "EXCHANGED 0",
     "SOAKED 5",
     "↑ Postcards ↑ Smoked herring ↑ Tax returns",
@@ -483,7 +472,7 @@ test "a sack that falls back at the headland isn't offered another try" {
     _ = game.wait(1)
   }
 
-  expect game.run_out().has("EXCHANGED 0 SOAKED 0 MISSED 12")
+  expect words_of(game.run_out()).has("EXCHANGED 0 SOAKED 0 MISSED 12")
 }
 
 // Sails from the season's page and back to it. It soaks some sacks, exchanges some, and misses the
@@ -633,7 +622,7 @@ test "a single passage leaves a season's logbook as it is, however it ends" {
   page = game.press("\r\x1b\r")
   changes = Fs.changes_tried
   _ = game.press("\x1bs\r{up.repeat(6)}")
-  expect game.run_out().has("EXCHANGED 0 SOAKED 5 MISSED 7")
+  expect words_of(game.run_out()).has("EXCHANGED 0 SOAKED 5 MISSED 7")
   _ = game.press("\r\r\x1b")
   expect game.press("w\r") == page
   _ = game.press("\x1bs\rq")
@@ -682,7 +671,7 @@ test "R after a strike puts everything back, and the same keys strike at the sam
   }
 
   expect game.ram() == strike and game.trip().seconds() == moment
-  expect game.run_out().has("EXCHANGED 0 SOAKED 5 MISSED 7")
+  expect words_of(game.run_out()).has("EXCHANGED 0 SOAKED 5 MISSED 7")
 }
 
 test "R with a sack in the air drops that sack too" {
@@ -693,7 +682,7 @@ test "R with a sack in the air drops that sack too" {
     game.app.advance()
   }
 
-  receipt = game.run_out()
+  receipt = words_of(game.run_out())
   expect receipt[4] == "EXCHANGED 0 SOAKED 0 MISSED 12" and receipt[6] == "↑ Letters"
 }
 
@@ -737,7 +726,7 @@ test "R on the receipt starts that passage again, and the same keys give the sam
   game.toss(12, _ => true)
   ending = game.trip()
   receipt = game.run_out()
-  expect receipt.has("Enter back to the harbor R again Q quit")
+  expect words_of(receipt).has("Enter back to the harbor R again Q quit")
   expect 0 < ending.mail.sacks.count(sack => sack.place is :water) < 12
 
   expect game.press(each("r", "R")).contains("RMS Northern Star, 18.0 knots")
@@ -797,7 +786,7 @@ test "R gives no second try anywhere in a season" {
   _ = game.press("p")
   while not game.trip().is_over() { game.hold_station(3.5) }
   expect game.ignores_r()
-  expect game.run_out().has("EXCHANGED 4 SOAKED 0 MISSED 8") and game.ignores_r()
+  expect words_of(game.run_out()).has("EXCHANGED 4 SOAKED 0 MISSED 8") and game.ignores_r()
   expect words_of(game.press("\r")).has("July Petrel 4 0 0 8") and game.ignores_r()
 }
 
