@@ -2,7 +2,9 @@
 import system { FakeDisk }
 import ./helpers/above { Above }
 import ./helpers/astern { Area, Astern }
-import ./helpers/coxswain
+import ./helpers/game {
+  Game, at_headland, at_sea, down, left, medicines_in_air, near_headland, on_season_page, right, up,
+}
 import ./helpers/screens { gauges, message, words_of }
 import ./helpers/tosses { splash_spot, would_fall_back, would_splash }
 import ./logbook
@@ -10,51 +12,6 @@ import ./mate
 import ./passage { Passage }
 
 with Fs, Disk, FileInfo, FileControl = FakeDisk.new()
-
-const up = "\x1b[A"
-const down = "\x1b[B"
-const right = "\x1b[C"
-const left = "\x1b[D"
-
-type Game { app: App = App.new(1), session: ui.Session = ui.Session.new((80, 24)) }
-
-fn Game.frame(edit self) -> tui.Frame {
-  edit app = @app
-  @session.render((edit provider) => with ui.View = edit provider { show(edit app, "book") })
-}
-
-// Returns the text on the screen after these keys are typed. An Esc among them is pressed alone.
-// main.tests covers Alt.
-fn Game.press(edit self, keys: Str) -> Text {
-  @session.send_keys(keys, uses_alt: false)
-  @frame().text()
-}
-
-fn Game.wait(edit self, frames: Int) -> Text {
-  for _ in 0..frames {
-    @session.advance(40ms)
-    _ = @frame()
-  }
-
-  @frame().text()
-}
-
-// Lets the passage run until its receipt shows, and returns that.
-fn Game.run_out(edit self) -> Text {
-  while @app.scene is :at_sea(_) { @app.advance() }
-  @press("")
-}
-
-fn Game.trip(self) -> Passage {
-  :at_sea(trip) = @app.scene else panic("the launch isn't at sea")
-  trip
-}
-
-fn at_sea() -> Game {
-  var game = Game {}
-  _ = game.press("\r")
-  game
-}
 
 test "the arrows choose a ship or the season, and go around the list" {
   var game = Game {}
@@ -168,9 +125,7 @@ test "a launch that's left alone is told that the mail will keep" {
 fn first_sack_ready(size: (Int, Int)) -> Game {
   var game = Game { session: ui.Session.new(size) }
   _ = game.press("ss\r{up}{up}")
-  while game.trip().refusal() is not none {
-    for _ in 0..steps_a_frame { game.app.advance() }
-  }
+  while game.trip().refusal() is not none { game.skip_frame() }
 
   game
 }
@@ -207,20 +162,6 @@ test "the decks keep their places at 80 by 24 and at 130 by 40" {
   seen = Astern.on(game.frame())
   expect seen.fault(game.trip()) is none
   expect seen.find(:lamp) == hatch and seen.find(:launch) == boat
-}
-
-// Leaves the launch alone beside the Northern Star, and stops a second before the headland.
-fn near_headland() -> Game {
-  var game = Game {}
-  _ = game.press("ss\r")
-  while game.trip().seconds() < 107.0 { game.app.advance() }
-  game
-}
-
-fn at_headland() -> Game {
-  var game = near_headland()
-  while not game.wait(1).contains("headland    0 m") {}
-  game
 }
 
 test "the sea goes on at the headland, while the gauges keep their readings" {
@@ -267,12 +208,6 @@ test "a pause after the headland holds the sea still, and the receipt back" {
   _ = game.press("p")
   expect game.wait(27).contains("The headland!")
   expect game.wait(2).contains("MISSED 12")
-}
-
-// Has the coxswain hold the launch this far from the hatch for one more step.
-fn Game.hold_station(edit self, gap: F64) {
-  for order in coxswain.orders(@trip(), gap) { @app.give(order) }
-  @app.advance()
 }
 
 // Exchanges eleven sacks, tosses the Tea when that's wanted, and stops as it lands.
@@ -351,23 +286,13 @@ test "a launch that keeps hitting the hull is always seen, and never over the sh
 test "a launch that strikes at the very stern is seen against it" {
   var game = Game { session: ui.Session.new(each((80, 24), (160, 48), (240, 68))) }
   _ = game.press("\r{right}{up.repeat(3)}")
-  while game.trip().mail.sacks.count(sack => sack.place is :water) < 5 {
-    for _ in 0..steps_a_frame { game.app.advance() }
-  }
+  while game.trip().mail.sacks.count(sack => sack.place is :water) < 5 { game.skip_frame() }
 
   screen = game.press("")
   expect (game.trip().seconds() - 55.8).abs() < 0.1 and screen.contains("HATCH  40.6 m ahead")
   expect screen.contains("Crunch! You hit the hull. Parcels knocked overboard.")
   expect Above.on(game.frame()).clearance(game.trip()) == 0.0
   expect words_of(game.run_out()).has("EXCHANGED 0 SOAKED 5 MISSED 7")
-}
-
-// Starts the game with whatever logbook has been saved, and opens the season.
-fn on_season_page() -> Game {
-  (book, known) = logbook.load("book")
-  var game = Game { app: App.new(1, book, known) }
-  _ = game.press("w\r")
-  game
 }
 
 test "the season's page starts with nothing sailed, and single passages leave it so" {
@@ -423,20 +348,6 @@ test "strikes spill the last of the island's sacks, and the season ends when 15 
   ending = words_of(game.press("\r"))
   expect ending.has("August Petrel 0 5 18 0") and ending.has("September Corinna - - - -")
   expect ending.has("Delivered 0 Lost 28 Limit 15 Best 0") and ending.has("The contract is lost.")
-}
-
-// Holds station, and tosses when that's wanted, until this many more sacks have left their vessels
-// and come down. As the mate supposes, it steers only between tosses.
-fn Game.toss(edit self, count: Int, wants_toss: fn(Passage) -> Bool) {
-  for _ in 0..count {
-    while @trip().refusal() is not none or not wants_toss(@trip()) {
-      expect not @trip().is_over()
-      @hold_station(3.5)
-    }
-
-    @app.give(:toss)
-    while @trip().mail.airborne is not none { @app.advance() }
-  }
 }
 
 test "a sack that falls back and is then spilled is only said to be overboard" {
@@ -558,17 +469,6 @@ test "the mail isn't said to keep after December" {
   var game = on_season_page()
   for sacks in [12, 16, 12, 16, 12] { _ = game.sail(sacks) }
   expect words_of(game.press("\r\x1b")).has("The passengers waved.")
-}
-
-// Casts off, exchanges three sacks, and calls the Medicines down as the mate shouts.
-fn medicines_in_air(take game: Game) -> Game {
-  _ = game.press("\r")
-  game.toss(3, trip => mate.is_good_moment(trip))
-  while not mate.is_good_moment(game.trip()) { game.hold_station(3.5) }
-  expect game.press("").contains("NOW!")
-  _ = game.press(" ")
-  expect game.wait(5).contains("Sack away!")
-  game
 }
 
 test "Esc lets a sack in the air land and count, even in a pause" {
