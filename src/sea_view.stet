@@ -3,23 +3,23 @@ import extra/tui { Frame, Style }
 import ./gauges_view
 import ./messages_view
 import ./passage { Passage }
-import ./plan_view
-import ./section_view
+import ./above_view
+import ./astern_view
 
 pub fn draw(edit frame: Frame, trip: Passage, is_paused: Bool) {
   draw_heading(edit frame, trip)
 
   // The heading, the message and the keys take a row each.
-  plan_rows = (frame.rows - 3) / 2
-  var plan = Frame.new((frame.columns, plan_rows))
-  plan_view.draw(edit plan, trip)
-  frame.put_frame(0, 1, plan)
+  above_rows = (frame.rows - 3) / 2
+  var above = Frame.new((frame.columns, above_rows))
+  above_view.draw(edit above, trip)
+  frame.put_frame(0, 1, above)
 
-  var section = Frame.new((frame.columns - gauges_view.columns, frame.rows - 3 - plan_rows))
-  section_view.draw(edit section, trip)
-  frame.put_frame(0, plan_rows + 1, section)
+  var astern = Frame.new((frame.columns - gauges_view.columns, frame.rows - 3 - above_rows))
+  astern_view.draw(edit astern, trip)
+  frame.put_frame(0, above_rows + 1, astern)
 
-  gauges_view.draw(edit frame, frame.columns - gauges_view.columns, plan_rows + 1, trip)
+  gauges_view.draw(edit frame, frame.columns - gauges_view.columns, above_rows + 1, trip)
   message = if is_paused { [messages_view.paused()] } else { messages_view.describe(trip) }
   frame.put_row(1, frame.rows - 2, message)
   frame.put(1, frame.rows - 1, keys(trip), Style { dim: true })
