@@ -6,33 +6,68 @@ import ./picture { Ink, Window }
 import ./ship { Ship }
 import ./wash
 
+// These are in meters, along from midships or out from the ship's side.
 const beam = 8.0
 const shore = 16.0
 
+// A picture of any size shows this much, from just beyond the ship's far side to just inland.
+const half_width = 56.0
+const top_edge = -beam - 1.0
+const bottom_edge = shore + 2.0
+
+// The picture stays on the ship until the launch is 10 m from its edge, and then follows the
+// launch.
+const follows_beyond = half_width - 10.0
+
+// Once it has followed so far that less than 11 m of the hull is left, a sign points to the ship.
+const signs_beyond = half_width + ship.bow - 11.0
+
+// Room for a sign's twelve cells, in the narrowest window.
+const sign_width = 17.0
+
+// The launch is drawn wider than it is, so that it's a whole row high in the smallest window. Its
+// wake runs down the middle of that width, between these distances from its near side.
+const drawn_beam = 2.7
+const wake_near_side = 0.65
+const wake_far_side = 2.05
+
+// The launch is drawn pointing the way that it would go at this speed, in meters a second.
+const slant_speed = 12.0
+
+// Water that pushes or pulls less than this gets neither an arrow nor a tint.
+const least_push_shown = 0.12
+
 pub fn draw(edit frame: Frame, trip: Passage) {
-  // The view stays on the ship until the launch nears its edge, and then follows the launch.
-  center = 0.0.clamp(trip.launch.along - 46.0, trip.launch.along + 46.0)
-  window = Window { left: center - 56.0, right: center + 56.0, top: -9.0, bottom: 18.0 }
+  center = 0.0.clamp(trip.launch.along - follows_beyond, trip.launch.along + follows_beyond)
+  window = Window {
+    left: center - half_width,
+    right: center + half_width,
+    top: top_edge,
+    bottom: bottom_edge,
+  }
+
   window.paint(edit frame, (along, out) => ink_at(trip, along, out))
 
   for along in -60..=60 by 8 {
     for out in [4.0, 9.0] { draw_current(edit frame, window, trip, F64(along), out) }
   }
 
-  if center > 90.0 {
-    window.label(edit frame, window.left, -4.0, " ← the ship ", :white, :sea)
+  if center > signs_beyond {
+    window.label(edit frame, window.left, -beam / 2.0, " ← the ship ", :white, :sea)
   }
 
-  if center < -90.0 {
-    window.label(edit frame, window.right - 17.0, -4.0, " the ship → ", :white, :sea)
+  if center < -signs_beyond {
+    window.label(edit frame, window.right - sign_width, -beam / 2.0, " the ship → ", :white, :sea)
   }
 }
 
 fn draw_current(edit frame: Frame, window: Window, trip: Passage, along: F64, out: F64) {
   push = wash.push(along, out, trip.ship.speed())
-  is_under_launch =
-    (along - trip.launch.along).abs() < 6.0 and (out - trip.launch.gap - 1.0).abs() < 3.5
-  if push.abs() < 0.12 or is_under_launch { return }
+
+  // An arrow fills a cell, so it's left out a little way all around the launch.
+  is_under_launch = (along - trip.launch.along).abs() < launch.half_length + 2.0
+    and (out - trip.launch.gap - 1.0).abs() < 3.5
+  if push.abs() < least_push_shown or is_under_launch { return }
   window.label(edit frame, along, out, if push > 0.0 { "↓" } else { "↑" }, :foam, tint(push))
 }
 
@@ -58,13 +93,14 @@ fn launch_ink(boat: Launch, along: F64, out: F64) -> Ink? {
   // The launch and its wake slant as it sheers. Whatever that would take across the line of the
   // ship's side lies along that line.
   forward = along - boat.along
-  near_side = max(boat.gap + (forward - pivot(boat)) * boat.drift / 12.0, 0.0)
+  near_side = max(boat.gap + (forward - pivot(boat)) * boat.drift / slant_speed, 0.0)
   across = out - near_side
-  if forward.abs() <= launch.half_length and 0.0 <= across <= 2.7 {
+  if forward.abs() <= launch.half_length and 0.0 <= across <= drawn_beam {
     return if forward > 1.2 { :white } else { :launch }
   }
 
-  is_in_wake = -launch.half_length - boat.speed < forward < 0.0 and 0.65 < across < 2.05
+  is_in_wake =
+    -launch.half_length - boat.speed < forward < 0.0 and wake_near_side < across < wake_far_side
   if is_in_wake { :foam } else { none }
 }
 
@@ -112,7 +148,7 @@ pub proof fn a_strike_is_drawn_against_the_hull(before: Launch, after: Launch, m
   prove after.gap == 0.0 and after.drift == 1.5 and -49.0 < after.along < 39.0
   prove (on_launch - after.along).abs() <= 3.95
   prove -8.0 <= on_launch - after.along - pivot(after) <= 0.2
-  prove -1.1 <= (on_launch - after.along - pivot(after)) * after.drift / 12.0 <= 0.05
+  prove -1.1 <= (on_launch - after.along - pivot(after)) * after.drift / slant_speed <= 0.05
 }
 
 fn land_ink(course: F64, out: F64) -> Ink? {
@@ -141,7 +177,13 @@ fn water_ink(trip: Passage, course: F64, along: F64, out: F64) -> Ink {
 
 // The water is lighter where it pushes and darker where it pulls.
 fn tint(push: F64) -> Ink {
-  if push >= 0.12 { :heaped } else if push <= -0.12 { :hollow } else { :sea }
+  if push >= least_push_shown {
+    :heaped
+  } else if push <= -least_push_shown {
+    :hollow
+  } else {
+    :sea
+  }
 }
 
 test "the hatch and the launch are drawn where they are" {
