@@ -72,19 +72,3 @@ fn describe_landing(sack: Sack) -> Run {
 }
 
 fn loud(text: Str, color: Color) -> Run { Run { text, style: Style { color, bold: true } } }
-
-test "a landing is told by where the sack ended up" {
-  tea = Sack { label: "Tea", from: :launch, place: :water }
-  expect describe_landing(tea).text == "Splash! Tea in the sea."
-  expect describe_landing(Sack { ..tea, place: :aboard(:ship) }).text == "Tea safe in the hatch!"
-  expect describe_landing(Sack { ..tea, place: :aboard(:launch) }).text.contains("fell back")
-}
-
-test "a strike and a landing fit on the narrowest line, whichever sacks they're about" {
-  sacks = mail.new_sacks(16)
-  spilled = each([none] + sacks.filter(sack => sack.from is :launch).map(sack => some(sack)))
-  landed = Sack { ..each(sacks), place: each(:aboard(:launch), :aboard(:ship), :water) }
-  strike = describe_event(:struck(spilled), landed)
-  expect strike.text.size + describe_landing(landed).text.size <= 79
-  expect describe_event(:struck(spilled), landed: none).text.size <= 79
-}

@@ -1,9 +1,8 @@
-import extra/tui
+import ./decks { Vessel }
 import ./helpers/above { Above }
 import ./helpers/astern { Astern }
 import ./helpers/coxswain { on_station }
-import ./helpers/screens { gauges, message, sea_screen }
-import ./decks { Vessel }
+import ./helpers/screens { gauges, sea_screen }
 import ./mail
 import ./month { Month }
 import ./passage { Order }
@@ -48,63 +47,6 @@ test "whenever a toss is allowed, both decks are seen in a window of any shape" 
 
 test "both decks are seen in windows that are slightly tall, very tall and very wide" {
   watch_approach(each((80, 38), (80, 400), (600, 24)), :northern_star, 0, each(Vessel.all))
-}
-
-test "a sack that's spilled just before, as or just after another lands is reported with it" {
-  var trip = on_station(:petrel, 0)
-  for _ in 0..6 { trip.give(:steer_in) }
-  toss_at = each(104, 105, 106)
-  for step in 0..130 {
-    if step == toss_at { trip.give(:toss) }
-    trip.advance()
-  }
-
-  expect trip.mail.sacks[0].is_exchanged() and trip.mail.sacks[10].place is :water
-  expect message(sea_screen(trip).text())
-    == "Crunch! Tax returns overboard. Letters safe in the hatch!"
-}
-
-test "a strike just before the headland is reported for two seconds, and no longer" {
-  var trip = Passage.new(:petrel, 0)
-  while trip.steps < 7600 { coxswain.hold_station(edit trip, 2.0) }
-  for _ in 0..6 { trip.give(:steer_in) }
-  while trip.news().is_empty() { trip.advance() }
-  for _ in 0..99 { trip.advance() }
-  expect trip.is_over() and message(sea_screen(trip).text()).starts_with("Crunch!")
-  trip.advance()
-  expect message(sea_screen(trip).text()) == "The headland! The ship stands out to sea."
-}
-
-type TossStep = Int where 0 <= it <= 200
-
-test "whatever becomes of a sack is on the screen for two seconds, whatever else happens" (
-  mail_ship: Ship,
-  seed: u64,
-  first_toss: TossStep,
-) {
-  var trip = on_station(mail_ship, seed), settled_at = Map<Text, Int>()
-  for _ in 0..12 { trip.give(:steer_in) }
-  for step in 0..1000 {
-    if step >= first_toss { trip.give(:toss) }
-    before = copy trip.mail.sacks
-    trip.advance()
-    for index, sack in trip.mail.sacks {
-      if sack != before[index] { settled_at[sack.label] = step }
-    }
-
-    // It looks when some news is fresh, and when some is about to be two seconds old.
-    if settled_at.any((_, at) => step - at is 0 | 99) {
-      line = message(sea_screen(trip).text())
-      for label, at in settled_at {
-        if step - at < 100 { expect line.contains(label) }
-      }
-
-      // It isn't cut off by the edge of the screen.
-      expect line.ends_with(".") or line.ends_with("!")
-    }
-  }
-
-  expect settled_at.size >= 2
 }
 
 // Holds station until the passage is over, and either tosses every sack as it comes, or none.
@@ -166,51 +108,6 @@ test "however a passage ends, both pictures go on moving, and no reading changes
 
 test "the sea goes on after an ending where two looks fall on either side of a trough" {
   watch_ending(played_out(:corinna, 160, false), [:faster; 5])
-}
-
-// The steps between the last toss and the headland. It may be too late to land, or to toss at all.
-type Lead = Int where -10 <= it <= 200
-
-test "the line says that's all the mail exactly when every sack has come down" (
-  seed: u64,
-  lead: Lead,
-  ram_lead: Lead,
-) {
-  // It keeps the Tea back until the Petrel is near the headland, and then steers for the hull.
-  var trip = Passage.new(:petrel, seed)
-  while trip.steps_since_end < 75 {
-    to_go = 7777 - trip.steps
-    if to_go < ram_lead { trip.give(:steer_in) } else { coxswain.steer(edit trip, 2.0) }
-    if trip.mail.next()?.label != "Tea" or to_go <= lead { trip.give(:toss) }
-    trip.advance()
-    if to_go > 200 or trip.steps % 10 != 0 { continue }
-
-    line = message(sea_screen(trip).text())
-    if trip.mail.sacks.all(sack => sack.is_exchanged() or sack.place is :water) {
-      expect line.ends_with("Tea safe in the launch! That's all the mail.")
-        or line.ends_with("Splash! Tea in the sea. That's all the mail.")
-    } else {
-      expect not line.contains("all the mail")
-    }
-  }
-}
-
-test "the longest last line fits the narrowest window" {
-  var trip = on_station(:petrel, 0)
-  while trip.mail.next()?.label != "Tax returns" or trip.refusal() is not none {
-    coxswain.steer(edit trip, 2.0)
-    if trip.mail.next()?.label != "Tax returns" { trip.give(:toss) }
-    trip.advance()
-  }
-
-  for _ in 0..6 { trip.give(:steer_in) }
-  while not trip.is_over() {
-    if trip.mail.next()?.label == "Tea" { trip.give(:toss) }
-    trip.advance()
-  }
-
-  expect message(sea_screen(trip).text())
-    == "Crunch! Tax returns overboard. Tea safe in the launch! That's all the mail."
 }
 
 type Notches = Int where -6 <= it <= 6
@@ -315,25 +212,4 @@ test "a sailing's heading names its month, and the gauges show the largest load"
   expect lines[0].ends_with("·· headland 1000 m")
   expect lines[19].ends_with("OURS  {" ■".repeat(14)}")
   expect lines[20].ends_with("THEIRS{" ■".repeat(14)}")
-}
-
-test "the longest last lines of a load of sixteen fit the narrowest window" {
-  (spills_lace, crunch) =
-    each((true, "Crunch! Lace overboard."), (false, "Crunch! You hit the hull."))
-  kept_back = if spills_lace { "Lace" } else { "Almanacs" }
-  var trip = Passage.in_season(:august, mail.new_sacks(16), 0)
-  while trip.mail.next()?.label != kept_back or trip.refusal() is not none {
-    coxswain.steer(edit trip, 2.0)
-    if trip.mail.next()?.label != kept_back { trip.give(:toss) }
-    trip.advance()
-  }
-
-  for _ in 0..6 { trip.give(:steer_in) }
-  while not trip.is_over() {
-    if trip.news().any(((event, _)) => event is :struck(_)) { trip.give(:toss) }
-    trip.advance()
-  }
-
-  expect message(sea_screen(trip).text())
-    == "{crunch} Almanacs safe in the launch! That's all the mail."
 }

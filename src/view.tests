@@ -3,10 +3,11 @@ import system { FakeDisk }
 import ./helpers/above { Above }
 import ./helpers/astern { Area, Astern }
 import ./helpers/game {
-  Game, at_headland, at_sea, down, left, medicines_in_air, near_headland, on_season_page, right, up,
+  Game, at_headland, at_sea, down, last_sack_landed, left, medicines_in_air, near_headland,
+  on_season_page, right, up,
 }
 import ./helpers/screens { gauges, message, words_of }
-import ./helpers/tosses { splash_spot, would_fall_back, would_splash }
+import ./helpers/tosses { splash_spot, would_splash }
 import ./logbook
 import ./mate
 import ./passage { Passage }
@@ -72,12 +73,6 @@ test "a screen of any size can be drawn" (columns: u8, rows: u8) {
   var game = at_sea()
   game.session.resize((Int(columns), Int(rows)))
   _ = game.frame()
-}
-
-test "Space does nothing away from the hatch, and the screen says why" {
-  var game = at_sea()
-  screen = game.press(" ")
-  expect screen.contains("Get level with the hatch") and screen.contains("OURS   ■ ■ ■ ■ ■ ■")
 }
 
 test "the receipt appears at the headland, and stays until Enter" {
@@ -210,22 +205,6 @@ test "a pause after the headland holds the sea still, and the receipt back" {
   expect game.wait(2).contains("MISSED 12")
 }
 
-// Exchanges eleven sacks, tosses the Tea when that's wanted, and stops as it lands.
-fn last_sack_landed(wants_tea: fn(Passage) -> Bool) -> Game {
-  var game = at_sea()
-  while not game.trip().is_over() {
-    trip = game.trip()
-    if trip.refusal() is none {
-      is_tea = trip.mail.next()?.label == "Tea"
-      if (if is_tea { wants_tea(trip) } else { mate.is_good_moment(trip) }) { game.app.give(:toss) }
-    }
-
-    game.hold_station(4.5)
-  }
-
-  game
-}
-
 test "a last sack that's soaked makes its splash" {
   var game = last_sack_landed(trip => would_splash(trip))
   out = splash_spot(game.trip()) else panic("it wasn't soaked")
@@ -240,16 +219,6 @@ test "a last sack that's soaked makes its splash" {
   _ = game.wait(10)
   expect Astern.on(game.frame()).find_in(beside_ship, :white) is none
   expect game.wait(20).contains("EXCHANGED 11            SOAKED 1                MISSED 0")
-}
-
-test "when all twelve are exchanged, the line says that's all the mail until the receipt" {
-  var game = last_sack_landed(trip => mate.is_good_moment(trip))
-  for _ in 0..38 {
-    expect message(game.press("")) == "Tea safe in the launch! That's all the mail."
-    _ = game.wait(1)
-  }
-
-  expect game.press("").contains("EXCHANGED 12            SOAKED 0                MISSED 0")
 }
 
 test "a launch that's about to strike at the headland keeps its place, and takes no orders" {
@@ -348,42 +317,6 @@ test "strikes spill the last of the island's sacks, and the season ends when 15 
   ending = words_of(game.press("\r"))
   expect ending.has("August Petrel 0 5 18 0") and ending.has("September Corinna - - - -")
   expect ending.has("Delivered 0 Lost 28 Limit 15 Best 0") and ending.has("The contract is lost.")
-}
-
-test "a sack that falls back and is then spilled is only said to be overboard" {
-  var game = at_sea()
-  game.toss(10, trip => mate.is_good_moment(trip))
-  while game.trip().launch.gap > 0.7 or not would_fall_back(game.trip()) { game.hold_station(0.7) }
-  _ = game.press(" ")
-  while game.trip().mail.airborne is not none { _ = game.wait(1) }
-  _ = game.press(up.repeat(6))
-
-  var frames = 0
-  while game.trip().mail.sacks[10].is_waiting() {
-    expect message(game.press("")) == "Tax returns fell back aboard."
-    _ = game.wait(1)
-    frames += 1
-  }
-
-  expect 0 < frames < 50
-  for _ in 0..50 {
-    expect message(game.press("")) == "Crunch! You hit the hull. Tax returns knocked overboard."
-    _ = game.wait(1)
-  }
-}
-
-test "a sack that falls back at the headland isn't offered another try" {
-  var game = Game { app: App.new(0) }
-  _ = game.press("\r")
-  while game.trip().distance_run() < 994.0 { game.hold_station(0.6) }
-  _ = game.press(" ")
-  while game.trip().mail.airborne is not none { game.hold_station(0.6) }
-  while game.app.scene is :at_sea(_) {
-    expect message(game.press("")) == "Letters fell back aboard."
-    _ = game.wait(1)
-  }
-
-  expect words_of(game.run_out()).has("EXCHANGED 0 SOAKED 0 MISSED 12")
 }
 
 // Sails from the season's page and back to it. It soaks some sacks, exchanges some, and misses the

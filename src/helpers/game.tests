@@ -112,3 +112,19 @@ pub fn medicines_in_air(take game: Game) -> Game {
   expect game.wait(5).contains("Sack away!")
   game
 }
+
+// Exchanges eleven sacks, tosses the Tea when that's wanted, and stops as it lands.
+pub fn last_sack_landed(wants_tea: fn(Passage) -> Bool) -> Game {
+  var game = at_sea()
+  while not game.trip().is_over() {
+    trip = game.trip()
+    if trip.refusal() is none {
+      is_tea = trip.mail.next()?.label == "Tea"
+      if (if is_tea { wants_tea(trip) } else { mate.is_good_moment(trip) }) { game.app.give(:toss) }
+    }
+
+    game.hold_station(4.5)
+  }
+
+  game
+}
