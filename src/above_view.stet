@@ -185,18 +185,3 @@ fn tint(push: F64) -> Ink {
     :sea
   }
 }
-
-test "the hatch and the launch are drawn where they are" {
-  trip = Passage.new(each(Ship.all), 0)
-  expect ink_at(trip, trip.ship.hatch, -0.5) == :lamp
-  expect ink_at(trip, trip.ship.hatch + 4.0, -0.5) == :plating
-  expect ink_at(trip, trip.launch.along, trip.launch.gap + 1.0) == :launch
-}
-
-test "the arrows point away from the bow and toward the stern" {
-  var frame = Frame.new((80, 10))
-  draw(edit frame, Passage.new(:corinna, 0))
-  row = frame.text().lines()[4]
-  (aft, forward) = row.cut_text("↓")
-  expect aft.contains("↑") and forward is some(rest) and not rest.contains("↑")
-}

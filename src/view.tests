@@ -1,6 +1,5 @@
 // A Session runs the view with no terminal.
 import system { FakeDisk }
-import ./helpers/above { Above }
 import ./helpers/astern { Area, Astern }
 import ./helpers/game {
   Game, at_headland, at_sea, down, last_sack_landed, left, medicines_in_air, near_headland,
@@ -116,49 +115,6 @@ test "a launch that's left alone is told that the mail will keep" {
   expect lines[20] == "The passengers waved. The mail will keep until next month."
 }
 
-// Steers in toward the Northern Star, and stops when the first sack is ready, at the longest reach.
-fn first_sack_ready(size: (Int, Int)) -> Game {
-  var game = Game { session: ui.Session.new(size) }
-  _ = game.press("ss\r{up}{up}")
-  while game.trip().refusal() is not none { game.skip_frame() }
-
-  game
-}
-
-test "a tall window shows both decks when the first sack is ready" {
-  var game = first_sack_ready((80, 50))
-  screen = game.press("")
-  expect screen.contains("Letters ready") and screen.contains("GAP    6.0 m")
-  expect Astern.on(game.frame()).fault(game.trip()) is none
-}
-
-test "both decks stay in view when a paused game is resized" {
-  var game = first_sack_ready((80, 50))
-  _ = game.press("p")
-  game.session.resize(each((80, 44), (80, 60), (100, 60), (80, 120)))
-  expect Astern.on(game.frame()).fault(game.trip()) is none
-}
-
-test "the decks keep their places at 80 by 24 and at 130 by 40" {
-  (size, hatch, boat) = each(
-    (
-      (80, 24),
-      Area { left: 2, right: 6, top: 3, bottom: 8 },
-      Area { left: 23, right: 27, top: 14, bottom: 17 },
-    ),
-    (
-      (130, 40),
-      Area { left: 3, right: 11, top: 5, bottom: 15 },
-      Area { left: 40, right: 47, top: 25, bottom: 30 },
-    ),
-  )
-
-  var game = first_sack_ready(size)
-  seen = Astern.on(game.frame())
-  expect seen.fault(game.trip()) is none
-  expect seen.find(:lamp) == hatch and seen.find(:launch) == boat
-}
-
 test "the sea goes on at the headland, while the gauges keep their readings" {
   var game = at_headland()
   early = game.wait(5)
@@ -237,31 +193,6 @@ test "a launch that's about to strike at the headland keeps its place, and takes
   }
 
   expect game.wait(1).contains("EXCHANGED 0             SOAKED 0                MISSED 12")
-}
-
-test "a launch that keeps hitting the hull is always seen, and never over the ship" {
-  set_time_limit(120s)
-  var game = Game { session: ui.Session.new(each((80, 24), (130, 40), (80, 50))) }
-  _ = game.press("\r{up.repeat(6)}")
-  while game.trip().seconds() < 45.0 {
-    game.session.advance(40ms)
-    expect Above.on(game.frame()).fault(game.trip()) is none
-  }
-
-  expect game.trip().mail.sacks.count(sack => sack.place is :water) == 5
-  expect game.run_out().contains("EXCHANGED 0             SOAKED 5                MISSED 7")
-}
-
-test "a launch that strikes at the very stern is seen against it" {
-  var game = Game { session: ui.Session.new(each((80, 24), (160, 48), (240, 68))) }
-  _ = game.press("\r{right}{up.repeat(3)}")
-  while game.trip().mail.sacks.count(sack => sack.place is :water) < 5 { game.skip_frame() }
-
-  screen = game.press("")
-  expect (game.trip().seconds() - 55.8).abs() < 0.1 and screen.contains("HATCH  40.6 m ahead")
-  expect screen.contains("Crunch! You hit the hull. Parcels knocked overboard.")
-  expect Above.on(game.frame()).clearance(game.trip()) == 0.0
-  expect words_of(game.run_out()).has("EXCHANGED 0 SOAKED 5 MISSED 7")
 }
 
 test "the season's page starts with nothing sailed, and single passages leave it so" {

@@ -22,3 +22,7 @@ pub fn message(screen: Str) -> Text { screen.lines()[22].trim() }
 pub fn gauges(screen: Str) -> List<List<Char>> {
   screen.lines()[11..22].map(line => copy line.pad_end(80).char_list()[42..])
 }
+
+// The sizes of window that tests try at random.
+pub type Columns = Int where 80 <= it <= 160
+pub type Rows = Int where 24 <= it <= 120
