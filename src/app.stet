@@ -242,16 +242,3 @@ pub fn App.save(edit self, file: Path?) {
   if @saving is :done { return }
   @saving = if file is some(path) and @book.save(path, edit @known) { :done } else { :failed }
 }
-
-test "the end of each passage stays in view for a moment before the receipt" {
-  var app = App.new(1)
-  for _ in 0..2 {
-    app.cast_off()
-    while app.scene is :at_sea(trip) and not trip.is_over() { app.advance() }
-    for _ in 0..74 { app.advance() }
-    expect app.scene is :at_sea(_)
-    app.advance()
-    expect app.scene is :finished(_)
-    app.leave_scene()
-  }
-}

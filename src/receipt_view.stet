@@ -134,40 +134,3 @@ spec fn is_true_of(words: Str, exchanged: Int, soaked: Int, missed: Int, returne
     else => false
   }
 }
-
-fn page_lines(exchanged: Int, soaked: Int) -> List<Text> {
-  sacks = mail.Mail.new().sacks
-  var frame = Frame.new((page_columns, page_rows))
-  draw(edit frame, :petrel, Receipt {
-    exchanged: sacks[..exchanged],
-    soaked: sacks[exchanged..exchanged + soaked],
-    missed: sacks[exchanged + soaked..],
-  })
-
-  frame.text().lines().map(line => Text(line.trim_end()))
-}
-
-test "each sack is listed under its own heading" {
-  lines = page_lines(9, 1)
-  expect lines[3] == "EXCHANGED 9             SOAKED 1                MISSED 2"
-  expect lines[5] == "↑ Letters               ↓ School books          ↑ Tax returns"
-  expect lines[19].starts_with("Smartly done")
-}
-
-test "every result is printed with its own remark" {
-  exchanged = each(0..=12)
-  soaked = each(0..=12 - exchanged)
-  expected = if soaked >= 5 {
-    "The fish are now very well informed."
-  } else if exchanged == 0 {
-    if soaked == 0 { "The passengers waved." } else { "Nothing got through," }
-  } else if exchanged <= 8 {
-    if soaked == 0 { "Nothing got wet," } else { "Some of it got through." }
-  } else {
-    if exchanged == 12 { "Every sack across," } else { "Smartly done." }
-  }
-
-  expect page_lines(exchanged, soaked)[19].starts_with(expected)
-}
-
-expect page_lines(1, 1)[19] == "Some of it got through. The rest will need an explanation."

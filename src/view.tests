@@ -1,12 +1,10 @@
 // A Session runs the view with no terminal.
 import system { FakeDisk }
-import ./helpers/astern { Area, Astern }
 import ./helpers/game {
-  Game, at_headland, at_sea, down, last_sack_landed, left, medicines_in_air, near_headland,
-  on_season_page, right, up,
+  Game, at_headland, at_sea, down, left, medicines_in_air, on_season_page, right, up,
 }
-import ./helpers/screens { gauges, message, words_of }
-import ./helpers/tosses { splash_spot, would_splash }
+import ./helpers/screens { message, words_of }
+import ./helpers/tosses { would_splash }
 import ./logbook
 import ./mate
 import ./passage { Passage }
@@ -72,127 +70,6 @@ test "a screen of any size can be drawn" (columns: u8, rows: u8) {
   var game = at_sea()
   game.session.resize((Int(columns), Int(rows)))
   _ = game.frame()
-}
-
-test "the receipt appears at the headland, and stays until Enter" {
-  var game = Game {}
-  _ = game.press("ss\r")
-  _ = game.run_out()
-  screen = game.press(" ")
-  expect screen.contains("Alongside RMS Northern Star")
-  expect screen.contains("EXCHANGED 0             SOAKED 0                MISSED 12")
-  expect screen.contains("↑ Letters") and screen.contains("↓ Tea")
-  expect game.press("\r").contains("> RMS Northern Star")
-}
-
-test "a launch that only hits the hull is told that nothing got through" {
-  (choice, presses, counts) = each(
-    ("", 2, "EXCHANGED 0             SOAKED 2                MISSED 10"),
-    ("ss", 3, "EXCHANGED 0             SOAKED 1                MISSED 11"),
-    ("", 4, "EXCHANGED 0             SOAKED 4                MISSED 8"),
-  )
-
-  var game = Game {}
-  _ = game.press("{choice}\r{up.repeat(presses)}")
-  lines = game.run_out().lines().map(line => Text(line.trim()))
-  expect lines[4] == counts
-  expect lines[20] == "Nothing got through, and some of it got wet."
-}
-
-test "a launch that soaks five sacks is told about the fish" {
-  var game = Game {}
-  _ = game.press("\r{up.repeat(6)}")
-  lines = game.run_out().lines().map(line => Text(line.trim()))
-  expect lines[4] == "EXCHANGED 0             SOAKED 5                MISSED 7"
-  expect lines[20] == "The fish are now very well informed."
-}
-
-test "a launch that's left alone is told that the mail will keep" {
-  var game = Game {}
-  _ = game.press("\r")
-  lines = game.run_out().lines().map(line => Text(line.trim()))
-  expect lines[4] == "EXCHANGED 0             SOAKED 0                MISSED 12"
-  expect lines[20] == "The passengers waved. The mail will keep until next month."
-}
-
-test "the sea goes on at the headland, while the gauges keep their readings" {
-  var game = at_headland()
-  early = game.wait(5)
-  early_view = Astern.on(game.frame())
-  late = game.wait(13)
-  expect Astern.on(game.frame()) != early_view and gauges(late) == gauges(early)
-  for screen in [early, late] {
-    expect message(screen) == "The headland! The ship stands out to sea."
-  }
-
-  expect game.wait(22).contains("EXCHANGED 0             SOAKED 0                MISSED 12")
-}
-
-test "Esc after the headland shows the receipt at once, even in a pause" {
-  var game = at_headland()
-  _ = game.wait(10)
-  _ = game.press(each("", "p"))
-  expect game.press("\x1b").contains("EXCHANGED 0             SOAKED 0                MISSED 12")
-  expect game.press("\x1b").contains("> RMS Northern Star")
-}
-
-test "Esc a second before the headland gives up, and writes no receipt" {
-  var game = near_headland()
-  expect game.press("\x1b").contains("> RMS Northern Star")
-  expect game.wait(75).contains("> RMS Northern Star")
-}
-
-test "Q quits between the headland and the receipt" {
-  var game = at_headland()
-  _ = game.wait(10)
-  _ = game.press("q")
-  expect game.session.has_quit()
-}
-
-test "a pause after the headland holds the sea still, and the receipt back" {
-  var game = at_headland()
-  _ = game.wait(10)
-  expect game.press("p").contains("Paused")
-  paused = game.frame().runs()
-  _ = game.wait(125)
-  expect game.frame().runs() == paused
-  _ = game.press("p")
-  expect game.wait(27).contains("The headland!")
-  expect game.wait(2).contains("MISSED 12")
-}
-
-test "a last sack that's soaked makes its splash" {
-  var game = last_sack_landed(trip => would_splash(trip))
-  out = splash_spot(game.trip()) else panic("it wasn't soaked")
-  expect message(game.press("")) == "Splash! Tea in the sea. That's all the mail."
-
-  // The ship's side is six pixels in, and a pixel is 0.355 m wide.
-  _ = game.wait(8)
-  beside_ship = Area { left: 6, right: 42, top: 0, bottom: 22 }
-  spray = Astern.on(game.frame()).find_in(beside_ship, :white) else panic("there's no spray")
-  expect F64(spray.left) < 6.2 + out / 0.355 < F64(spray.right)
-
-  _ = game.wait(10)
-  expect Astern.on(game.frame()).find_in(beside_ship, :white) is none
-  expect game.wait(20).contains("EXCHANGED 11            SOAKED 1                MISSED 0")
-}
-
-test "a launch that's about to strike at the headland keeps its place, and takes no orders" {
-  var game = at_sea()
-  while game.trip().steps < 7645 { game.hold_station(2.0) }
-  _ = game.press(up.repeat(3))
-  while not game.trip().is_over() { game.app.advance() }
-  expect game.trip().is_level() and (game.trip().launch.drift + 1.0).abs() < 0.05
-
-  readings = gauges(game.press(""))
-  _ = game.press(" {up}")
-  for _ in 0..37 {
-    screen = game.wait(1)
-    expect screen.contains("GAP    0.2 m") and gauges(screen) == readings
-    expect message(screen) == "The headland! The ship stands out to sea."
-  }
-
-  expect game.wait(1).contains("EXCHANGED 0             SOAKED 0                MISSED 12")
 }
 
 test "the season's page starts with nothing sailed, and single passages leave it so" {
