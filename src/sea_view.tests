@@ -1,6 +1,11 @@
+// The heading and the line of keys at sea.
+import system { FakeDisk }
+import ./helpers/game { at_sea }
 import ./helpers/screens { sea_screen }
 import ./mail
 import ./month { Month }
+
+with Fs, Disk, FileInfo, FileControl = FakeDisk.new()
 
 test "a sailing's heading names its month, and the gauges show the largest load" {
   month = each(Month.all)
@@ -10,4 +15,9 @@ test "a sailing's heading names its month, and the gauges show the largest load"
   expect lines[0].ends_with("·· headland 1000 m")
   expect lines[19].ends_with("OURS  {" ■".repeat(14)}")
   expect lines[20].ends_with("THEIRS{" ■".repeat(14)}")
+}
+
+test "the line of keys at sea names R with all the others, and none is cut off" {
+  expect at_sea().press(each("", "p")).lines()[23]
+    == " ←→ engine  ↑↓ rudder  C center  Space toss  P pause  R again  Esc leave  Q quit"
 }
