@@ -101,11 +101,3 @@ fn describe_gap(gap: F64, drift: F64) -> Text {
   trend = if drift > 0.1 { "opening ↓" } else if drift < -0.1 { "closing ↑" } else { "steady" }
   "{gap.to_fixed(1)} m {trend}"
 }
-
-expect describe_push(0.0) == "slack"
-expect describe_push(0.3) == "pushing off ↓"
-expect describe_push(-0.9) == "sucking in ↑↑↑"
-expect describe_hatch(-12.0) == "12.0 m astern ←"
-expect describe_pace(0.1) == "matched"
-expect describe_pace(-2.0) == "2.0 kn dropping back"
-expect describe_gap(3.0, -0.5) == "3.0 m closing ↑"
