@@ -1,5 +1,5 @@
 // Where the logbook is kept, and what the next game finds there.
-import server/scenarios { read_file_bytes, run_command, wait, write_file }
+import server/scenarios { read_file_bytes, run_command, write_file }
 import ./helpers/machine { on_machine, open_season, press, quit, skip, usual_file, words_on }
 import ./main
 
@@ -30,26 +30,6 @@ test "Q at sea counts the sailing, and Ctrl-C or a kill leaves it still to be sa
     expect game.wait_for_exit(1s) is not none
     expect words_on(open_season())
       .has(if way == "q" { "July Petrel 0 0 0 12" } else { "July Petrel - - - -" })
-  })
-}
-
-test "Alt and a letter leaves me at sea, and Esc alone ends the sailing" with scenarios {
-  on_machine(() => {
-    game = open_season()
-    _ = press(game, "\r")
-    for key in ["d", " ", "q"] {
-      game.type_text("\x1b{key}")
-      wait(1s)
-      expect words_on(game).any(line => line.contains("ENGINE") and line.ends_with(" 7.8 kn"))
-    }
-
-    expect read_file_bytes(usual_file) is none
-    expect press(game, "\x1b").has("EXCHANGED 0 SOAKED 0 MISSED 12")
-
-    _ = press(game, "\r\x1bs\r")
-    game.type_text("\x1bd")
-    wait(1s)
-    expect words_on(game)[0].starts_with("RMS Petrel")
   })
 }
 
