@@ -4,7 +4,7 @@ import extra/term_ui as ui
 import ./helpers/above { Above }
 import ./helpers/astern { Astern }
 import ./helpers/coxswain { on_station }
-import ./helpers/game { Game, right, up }
+import ./helpers/game { Game, at_sea, right, up }
 import ./helpers/screens { Columns, Rows, sea_screen, words_of }
 
 with Fs, Disk, FileInfo, FileControl = FakeDisk.new()
@@ -22,6 +22,21 @@ test "the arrows point away from the bow and toward the stern" {
   row = frame.text().lines()[4]
   (aft, forward) = row.cut_text("↓")
   expect aft.contains("↑") and forward is some(rest) and not rest.contains("↑")
+}
+
+test "a sign points ahead to a ship that has left the launch behind" {
+  var game = at_sea()
+  while game.trip().seconds() < 79.0 { game.skip_frame() }
+  expect not game.press("").contains("the ship →")
+  expect game.wait(50).contains("the ship →")
+}
+
+test "a sign points back to the ship from a launch that has run on at full ahead" {
+  var game = at_sea()
+  expect game.press(right.repeat(15)).contains("22.4 kn")
+  while game.trip().seconds() < 30.0 { game.skip_frame() }
+  screen = game.press("")
+  expect screen.contains("PACE   9.9 kn gaining") and screen.contains("← the ship")
 }
 
 // How far out the launch's near side is drawn, at this distance forward of its middle.

@@ -2,7 +2,7 @@
 import system { FakeDisk }
 import ./app { App }
 import ./helpers/coxswain { on_station }
-import ./helpers/game { Game, at_sea, last_sack_landed, up }
+import ./helpers/game { Game, at_sea, last_sack_landed, right, up }
 import ./helpers/screens { message, sea_screen, words_of }
 import ./helpers/tosses { let_land, would_fall_back }
 import ./ship { Ship }
@@ -16,6 +16,56 @@ test "Space does nothing away from the hatch, and the screen says why" {
   var game = at_sea()
   screen = game.press(" ")
   expect screen.contains("Get level with the hatch") and screen.contains("OURS   ■ ■ ■ ■ ■ ■")
+}
+
+test "a launch that's left alone is told that it's too far out, while the hatch goes by" {
+  var game = at_sea()
+  while game.trip().seconds() < 25.3 { game.skip_frame() }
+  expect message(game.press("")).starts_with("Get level")
+  _ = game.wait(6)
+  while game.trip().seconds() < 28.7 {
+    screen = game.press(" ")
+    expect message(screen) == "Too far out to throw. Edge in toward the hull."
+    expect (game.trip().launch.gap - 12.0).abs() < 0.5 and screen.contains("OURS   ■ ■ ■ ■ ■ ■")
+    _ = game.wait(1)
+  }
+
+  expect message(game.wait(6)).starts_with("Get level")
+}
+
+test "a toss is told while it flies and for two seconds after, and then the next sack is ready" {
+  var game = Game {}
+  _ = game.press("s\r")
+  while not mate.is_good_moment(game.trip()) { game.hold_station(3.5) }
+  var screen = game.press(" ")
+  while game.trip().mail.airborne is not none {
+    expect message(screen) == "Sack away!" and screen.contains("OURS   □ ■")
+    game.app.advance()
+    screen = game.press("")
+  }
+
+  for _ in 0..100 {
+    expect message(screen) == "Letters safe in the hatch!" and screen.contains("OURS   ✓ ■")
+    game.hold_station(3.5)
+    screen = game.press("")
+  }
+
+  expect message(screen) == "Newspapers ready. Space calls the sack down to the launch."
+}
+
+test "a strike names the sack that it spills, until none of the island's is left" {
+  var game = at_sea()
+  _ = game.press(right.repeat(3) + up.repeat(6))
+  while game.trip().mail.sacks[0].is_waiting() { game.app.advance() }
+  sixth = game.press("")
+  expect (game.trip().seconds() - 74.0).abs() < 1.0 and sixth.contains("OURS   ≈ ≈ ≈ ≈ ≈ ≈")
+  expect message(sixth) == "Crunch! You hit the hull. Letters knocked overboard."
+
+  _ = game.wait(50)
+  while not line_of(game.trip()).starts_with("Crunch!") { game.app.advance() }
+  expect (game.trip().seconds() - 81.0).abs() < 1.0
+  expect message(game.press("")) == "Crunch! You hit the hull."
+  expect words_of(game.run_out()).has("EXCHANGED 0 SOAKED 6 MISSED 6")
 }
 
 test "a landing is told by where the sack ended up" {

@@ -32,6 +32,13 @@ test "the season's page starts with nothing sailed, and single passages leave it
   expect game.press("w\r") == page and not Fs.files.has("book")
 }
 
+test "the line of keys says what Enter does, from the harbor to the end of a season" {
+  var game = Game {}
+  expect game.press(up).contains("Enter open the season")
+  expect game.press("\r").contains("Enter cast off")
+  expect game.press("\r\x1b\r".repeat(3)).contains("Enter start a new season")
+}
+
 test "strikes spill the last of the island's sacks, and the season ends when 15 are lost" {
   var game = on_season_page()
   _ = game.press("\r{up.repeat(6)}")

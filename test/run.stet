@@ -1,11 +1,11 @@
 // Types into the built program, PROGRAM, on a terminal of its own, and checks what it draws.
 //
 // It casts off, gives an order, waits for the bow wave and tries again, and then keeps a logbook on
-// a real disk. src/view.tests covers whole screens.
+// a real disk. The tests in src/ cover whole screens.
 import exec
+import file_details
 import io
 import net
-import settings
 import tasks
 import extra/tui
 
@@ -19,8 +19,8 @@ fn wait_for(terminal: net.Conn, edit screen: tui.Pane, text: Str) {
 
 type Game { child: exec.Child, screen: tui.Pane }
 
-fn Game.start() -> Game {
-  program = settings.program("PROGRAM") else panic("PROGRAM isn't set")
+fn Game.start(logbook: Path? = none) -> Game {
+  program = Env.get("PROGRAM") else panic("PROGRAM isn't set")
   options = exec.Start {
     input: :terminal,
     output: :terminal,
@@ -30,7 +30,13 @@ fn Game.start() -> Game {
     input_permit: exec.any_input(),
   }
 
-  :started(child) = exec.start(program, options) else panic("it didn't start")
+  command: Command = if logbook is some(file) {
+    "{program} --logbook {exec.any_argument(file)}"
+  } else {
+    "{program}"
+  }
+
+  :started(child) = exec.start(command, options) else panic("it didn't start")
   var game = Game { child, screen: tui.Pane.new(80, 24, 0) }
   game.press("", "> RMS Petrel")
   game
@@ -100,9 +106,30 @@ fn spare_the_notes() {
   if io.read_text("home/.mailship") != "my notes" { panic("the notes were replaced") }
 }
 
+// A save goes through a symbolic link, and keeps the file's permissions.
+fn save_through_a_link() {
+  var july = Game.start(logbook: "b")
+  july.press("w\r\r", "July: RMS Petrel")
+  july.quit()
+  file_details.chmod("b", 0o600)
+  file_details.make_symlink("b", "l")
+
+  var august = Game.start(logbook: "l")
+  august.press("w\r\r", "August: RMS Petrel")
+  august.quit()
+  if file_details.link_target("l") != "b".bytes { panic("the link was changed") }
+  details = file_details.metadata("b", false) else panic("the logbook is gone")
+  if details.mode & 0o777 != 0o600 { panic("the permissions were changed") }
+
+  var again = Game.start(logbook: "b")
+  again.press("w\r", "August      Petrel                    0          0         12         16")
+  again.quit()
+}
+
 fn main() {
   io.make_folders("home")
   play_a_passage()
   play_a_season()
   spare_the_notes()
+  save_through_a_link()
 }
