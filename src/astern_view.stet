@@ -4,7 +4,7 @@ import ./decks { Decks }
 import ./flight
 import ./launch
 import ./motion { Vector }
-import ./passage { Event, Passage }
+import ./passage { Passage }
 import ./picture { Ink, Window }
 
 // Every picture shows at least this much, in meters. There's some water beyond the farthest launch
@@ -130,7 +130,7 @@ fn Scene.new(trip: Passage, pixel: F64) -> Scene {
     is_level: trip.is_level(),
     sack: trip.mail.airborne?.body.at else ready?.at,
     path: if ready is some(body) { path_of(body) } else { [] },
-    splashes: trip.news().filter_map(((event, age)) => splash_of(trip, event, age)),
+    splashes: splashes_of(trip),
   }
 }
 
@@ -142,13 +142,20 @@ fn path_of(sack: motion.Body) -> List<Vector> {
     .filter(at => at.out > -0.4)
 }
 
-fn splash_of(trip: Passage, event: Event, age: F64) -> Splash? {
-  if age > splash_seconds { return none }
-  match event {
-    :landed(sack, at) if sack.place is :water => Splash { out: at.out, age }
-    :struck(some(_)) => Splash { out: trip.launch.gap + 2.0 * launch.half_beam + 0.5, age }
-    :landed(_, _) | :struck(none) => none
+// A sack that's spilled falls over the launch's far side.
+fn splashes_of(trip: Passage) -> List<Splash> {
+  news = trip.news()
+  var splashes = List<Splash>()
+  if news.strike is some(strike) and strike.spilled is not none {
+    out = trip.launch.gap + 2.0 * launch.half_beam + 0.5
+    splashes.push(Splash { out, age: trip.seconds_since(strike.step) })
   }
+
+  if news.landing is some(landing) and landing.sack.place is :water {
+    splashes.push(Splash { out: landing.at.out, age: trip.seconds_since(landing.step) })
+  }
+
+  splashes.filter(splash => splash.age <= splash_seconds)
 }
 
 fn Scene.ink_at(self, out: F64, up: F64) -> Ink {

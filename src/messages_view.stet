@@ -2,26 +2,36 @@
 import extra/tui { Color, Run, Style }
 import ./mail { Sack }
 import ./mate
-import ./passage { Event, Passage, Refusal }
-
-// As long as the crew take to bring up the next sack.
-const news_seconds = 2.0
+import ./passage { News, Passage, Refusal, Strike }
 
 pub fn paused() -> Run { loud("Paused. Press P to go on.", :usual) }
 
 pub fn describe(trip: Passage) -> List<Run> {
-  events = trip.news().filter(((_, age)) => age < news_seconds).map(((event, _)) => event)
-  if events.is_empty() { return [prompt(trip)] }
-  landed = if events.last() is some(:landed(sack, _)) { some(sack) } else { none }
-  var line = events.map(event => describe_event(event, landed))
-  if trip.is_over() and trip.mail.next() is none { line.push(Run { text: " {advice(:no_sacks)}" }) }
+  news = trip.news()
+  if news.is_empty() { return [prompt(trip)] }
+  var messages = describe_news(news)
+  if trip.is_over() and trip.mail.next() is none { messages.push(Run { text: advice(:no_sacks) }) }
+  side_by_side(messages)
+}
+
+fn side_by_side(messages: [Run]) -> List<Run> {
+  var line = List<Run>()
+  for message in messages {
+    if not line.is_empty() { line.push(Run { text: " " }) }
+    line.push(message)
+  }
+
   line
 }
 
+// What to do next, for when there's no news.
 fn prompt(trip: Passage) -> Run {
+  proved require trip.refusal() is not some(:fetching)
+
   if trip.refusal() is some(refusal) { return Run { text: advice(refusal) } }
   sack = trip.mail.next() else panic("a toss is allowed with no sack")
   if mate.is_aboard(trip.ship) and mate.is_good_moment(trip) {
+    // The spaces are the margins of the green band.
     return Run {
       text: " \"NOW!\" shouts the mate. ",
       style: Style { color: :green, bold: true, reverse: true },
@@ -40,25 +50,33 @@ table advice(refusal: Refusal) -> Str {
   :no_sacks      => "That's all the mail."
   :not_level     => "Get level with the hatch, and match the ship's speed."
   :too_far       => "Too far out to throw. Edge in toward the hull."
-  :fetching      => "They're bringing up the next sack."
+  :fetching      => panic("the line has news all the while that a sack is being fetched")
 }
 
-// `landed` is the sack whose landing is on the line, if there is one.
-fn describe_event(event: Event, landed: Sack?) -> Run {
-  match event {
-    :landed(sack, _) => describe_landing(sack)
-    :struck(some(sack)) => loud(describe_spill(sack, landed), :red)
-    :struck(none) => loud("Crunch! You hit the hull. ", :red)
+fn describe_news(news: News) -> List<Run> {
+  match (news.strike, news.landing) {
+    (some(strike), some(landing)) => [
+      describe_strike_beside(strike, landing.sack),
+      describe_landing(landing.sack),
+    ]
+    (some(strike), none) => [describe_strike(strike)]
+    (none, some(landing)) => [describe_landing(landing.sack)]
+    (none, none) => []
   }
 }
 
-// A strike that shares its line with a landing comes first, and is told briefly so that both fit.
-fn describe_spill(spilled: Sack, landed: Sack?) -> Text {
-  other = landed else return "Crunch! You hit the hull. {spilled.label} knocked overboard."
+fn describe_strike(strike: Strike) -> Run {
+  spilled = strike.spilled else return loud("Crunch! You hit the hull.", :red)
+  loud("Crunch! You hit the hull. {spilled.label} knocked overboard.", :red)
+}
+
+// A spill that shares its line with a landing is told briefly, so that both fit.
+fn describe_strike_beside(strike: Strike, landed: Sack) -> Run {
+  spilled = strike.spilled else return describe_strike(strike)
 
   // A late sack can have the name of a new one, and the soaked one mustn't seem to be aboard.
-  is_ambiguous = other.label == spilled.label and other.place is :aboard(_)
-  "Crunch! {if is_ambiguous { "The other " } else { "" }}{spilled.label} overboard. "
+  is_ambiguous = landed.label == spilled.label and landed.place is :aboard(_)
+  loud("Crunch! {if is_ambiguous { "The other " } else { "" }}{spilled.label} overboard.", :red)
 }
 
 fn describe_landing(sack: Sack) -> Run {

@@ -6,6 +6,8 @@ import ./helpers/game { Game, at_sea, last_sack_landed, right, up }
 import ./helpers/screens { message, sea_screen, words_of }
 import ./helpers/tosses { let_land, would_fall_back }
 import ./ship { Ship }
+import ./motion { Vector }
+import ./passage { Landing }
 
 with Fs, Disk, FileInfo, FileControl = FakeDisk.new()
 
@@ -269,9 +271,9 @@ test "a strike and a landing fit on the narrowest line, whichever sacks they're 
   sacks = mail.new_sacks(16)
   spilled = each([none] + sacks.filter(sack => sack.from is :launch).map(sack => some(sack)))
   landed = Sack { ..each(sacks), place: each(:aboard(:launch), :aboard(:ship), :water) }
-  strike = describe_event(:struck(spilled), landed)
-  expect strike.text.size + describe_landing(landed).text.size <= 79
-  expect describe_event(:struck(spilled), landed: none).text.size <= 79
+  landing = each(none, some(Landing { sack: landed, at: Vector {}, step: 0 }))
+  line = side_by_side(describe_news(News { strike: Strike { spilled, step: 0 }, landing }))
+  expect line.sum(run => run.text.size) <= 79
 }
 
 test "the longest last line fits the narrowest window" {
@@ -305,7 +307,7 @@ test "the longest last lines of a load of sixteen fit the narrowest window" {
 
   for _ in 0..6 { trip.give(:steer_in) }
   while not trip.is_over() {
-    if trip.news().any(((event, _)) => event is :struck(_)) { trip.give(:toss) }
+    if trip.news().strike is not none { trip.give(:toss) }
     trip.advance()
   }
 

@@ -20,13 +20,22 @@ pub const reach_out = 6.0
 const fetching_time = 100
 const bracing_time = 250
 
+// News lasts just as long as the crew's wait, so that there's something to read all through it.
+const news_time = fetching_time
+
 pub type Order = faster | slower | steer_in | steer_out | center_rudder | toss
 
 // Why a sack can't be tossed just now.
 pub type Refusal = past_headland | sack_in_air | no_sacks | not_level | too_far | fetching
 
-pub type Event = landed(Sack, at: Vector) | struck(spilled: Sack?)
-type News { event: Event, step: Size }
+// `step` is the step of the passage in which it happened.
+pub data Strike { spilled: Sack?, step: Size }
+pub data Landing { sack: Sack, at: Vector, step: Size }
+
+// What has just happened, which may be a strike, a landing, both or neither.
+pub data News { strike: Strike? = none, landing: Landing? = none }
+
+pub fn News.is_empty(self) -> Bool { @strike is none and @landing is none }
 
 pub type Passage {
   pub readonly ship: Ship,
@@ -37,12 +46,20 @@ pub type Passage {
   // How many of those steps have come since the passage was over.
   pub readonly steps_since_end: Size = 0,
   pub readonly mail: Mail = Mail.new(),
-  last_strike: News? = none,
-  last_landing: News? = none,
+  last_strike: Strike? = none,
+  last_landing: Landing? = none,
   swell: Swell,
   fetching_until: Int = 0,
   bracing_until: Int = 0,
 }
+  // The crew's wait dates from the last landing, and only a later strike moves that sack during it.
+  claim if @steps < @fetching_until {
+    @last_landing is some(landing)
+      and landing.step <= @steps
+      and @fetching_until == landing.step + fetching_time
+      and (@mail.sacks.has(landing.sack)
+        or (@last_strike is some(strike) and strike.step >= landing.step))
+  }
   // Once it's over, it stays so. No sack moves, the receipt and the log are the same, and the
   // launch keeps its place and its orders.
   claim every method {
@@ -69,19 +86,24 @@ pub fn Passage.in_season(month: Month, take load: List<Sack>, seed: u64) -> Pass
 
 pub fn Passage.seconds(self) -> F64 { motion.seconds(@steps) }
 
-// The last strike and the last landing, each with how many seconds ago it was. A landing stops
-// being news once its sack has moved again.
-pub fn Passage.news(self) -> List<(Event, F64)> {
+pub fn Passage.seconds_since(self, step: Size) -> F64 { motion.seconds(@steps - step) }
+
+// A landing stops being news early if its sack moves again.
+pub fn Passage.news(self) -> News {
   // A sack that's said to have landed is still where it's said to be.
-  claim every item in result {
-    if item.0 is :landed(sack, _) { @mail.sacks.has(sack) }
+  claim if result.landing is some(landing) { @mail.sacks.has(landing.sack) }
+  claim if @refusal() is some(:fetching) { not result.is_empty() }
+
+  var news = News {}
+  if @last_strike is some(strike) and @is_recent(strike.step) { news.strike = strike }
+  if @last_landing is some(landing) and @is_recent(landing.step) and @mail.sacks.has(landing.sack) {
+    news.landing = landing
   }
 
-  [@last_strike, @last_landing]
-    .filter_map(news => news)
-    .map(news => (news.event, motion.seconds(@steps - news.step)))
-    .filter(((event, _)) => if event is :landed(sack, _) { @mail.sacks.has(sack) } else { true })
+  news
 }
+
+fn Passage.is_recent(self, step: Size) -> Bool { @steps - step < news_time }
 
 pub fn Passage.distance_run(self) -> F64 { @ship.speed() * @seconds() }
 
@@ -268,12 +290,12 @@ pub fn Passage.advance(edit self) {
   }
 
   if @launch.advance(@ship.speed()) and @steps >= @bracing_until {
-    @last_strike = News { event: :struck(@mail.spill()), step: @steps }
+    @last_strike = Strike { spilled: @mail.spill(), step: @steps }
     @bracing_until = @steps + bracing_time
   }
 
   if @mail.advance(before, @decks()) is some((sack, at)) {
-    @last_landing = News { event: :landed(sack, at), step: @steps }
+    @last_landing = Landing { sack, at, step: @steps }
     @fetching_until = @steps + fetching_time
   }
 }

@@ -28,8 +28,8 @@ pub fn would_fall_back(take trip: Passage) -> Bool {
   trip.mail.sacks == before
 }
 
-// How far from the ship's side the last sack fell in the sea, if it did.
+// How far from the ship's side a sack has just fallen in the sea, if one has.
 pub fn splash_spot(trip: Passage) -> F64? {
-  (:landed(sack, at), _) = try trip.news().last() else return none
-  if sack.place is :water { at.out } else { none }
+  landing = try trip.news().landing
+  if landing.sack.place is :water { landing.at.out } else { none }
 }
