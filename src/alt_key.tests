@@ -19,8 +19,8 @@ fn app_on(screen: Screen) -> App {
 }
 
 fn is_same_game(one: App, other: App) -> Bool {
-  (one.chosen, one.scene, one.is_paused, one.book, one.tries)
-    == (other.chosen, other.scene, other.is_paused, other.book, other.tries)
+  (one.chosen, one.scene, one.is_paused, one.file.book, one.tries)
+    == (other.chosen, other.scene, other.is_paused, other.file.book, other.tries)
 }
 
 test "Alt with any letter or Space does nothing on any screen, and holds up no other key"

@@ -1,6 +1,8 @@
 // Which screen the player is on. This module knows nothing about the terminal.
+import file_changes { Snapshot }
 import random
-import ./logbook { Known, Logbook }
+import ./logbook { Logbook }
+import ./logbook_file { LogbookFile }
 import ./mail { Receipt }
 import ./passage { Order, Passage }
 import ./ship { Ship }
@@ -15,16 +17,11 @@ pub const choices: List<Choice> = Ship.all.map(ship => Choice.single(ship)) + [C
 
 pub type Scene = harbor | season_page | at_sea(Passage) | finished(Receipt)
 
-// How the logbook stands with its file. It's `due` from a change until the try that follows it.
-pub type Saving = done | due | failed
-
 pub type App {
   pub readonly chosen: Choice = :single(:petrel),
   pub readonly scene: Scene = :harbor,
   pub readonly is_paused: Bool = false,
-  pub readonly book: Logbook,
-  pub readonly saving: Saving = :done,
-  known: Known,
+  pub readonly file: LogbookFile,
   // How many times a passage has been started, or started again.
   pub readonly tries: Size = 0,
   // Gives each passage a swell of its own.
@@ -35,7 +32,7 @@ pub type App {
   claim every method { keeps_the_receipt(old @scene, @scene) }
   // A season's sailing carries that season's next load, until it's over.
   claim if @scene is :at_sea(trip) and trip.month is not none and not trip.is_over() {
-    @book.season.is_load(trip.mail.sacks)
+    @file.book.season.is_load(trip.mail.sacks)
   }
   claim if @scene is :at_sea(trip) { (trip.month is not none) == (@chosen is :season) }
   claim every method { keeps_the_book(old self, self) }
@@ -59,15 +56,16 @@ spec fn never_rewinds_a_sailing(before: Scene, after: Scene) -> Bool {
 // about, and that nothing else changes the logbook but a fresh season after one that's over.
 spec fn keeps_the_book(before: App, after: App) -> Bool {
   if is_sailing(before.scene) and not is_sailing(after.scene) {
-    after.book.season.sailed.size == before.book.season.sailed.size + 1 and after.saving is :due
-  } else if after.book != before.book {
+    after.file.book.season.sailed.size == before.file.book.season.sailed.size + 1
+      and after.file.saving is :due
+  } else if after.file.book != before.file.book {
     before.chosen is :season
-      and before.book.season.is_over()
-      and after.book.season.sailed.is_empty()
-      and after.book.best == before.book.best
-      and after.saving is :due
+      and before.file.book.season.is_over()
+      and after.file.book.season.sailed.is_empty()
+      and after.file.book.best == before.file.book.best
+      and after.file.saving is :due
   } else {
-    after.saving is not :due or before.saving is :due
+    after.file.saving is not :due or before.file.saving is :due
   }
 }
 
@@ -94,12 +92,8 @@ spec fn keeps_the_receipt(before: Scene, after: Scene) -> Bool {
   }
 }
 
-pub fn App.new(
-  seed: u64,
-  take book: Logbook = Logbook.new(),
-  take known: Known = Known.nothing(),
-) -> App {
-  App { book, known, rng: random.new(seed) }
+pub fn App.new(seed: u64, take file: LogbookFile = LogbookFile.new(none)) -> App {
+  App { file, rng: random.new(seed) }
 }
 
 // Moves down the harbor's list, or up it if `by` is negative, and goes around at its ends.
@@ -116,9 +110,8 @@ pub fn App.go_ahead(edit self) {
 
   if @chosen is :season and @scene is :harbor {
     @scene = :season_page
-  } else if @chosen is :season and @book.season.is_over() {
-    @book.start_season()
-    @saving = :due
+  } else if @chosen is :season and @file.book.season.is_over() {
+    @file.start_season()
   } else {
     @cast_off()
   }
@@ -150,7 +143,7 @@ pub fn App.try_again(edit self) {
   }
 
   // The dropped try counts for nothing, and doesn't change the swells that are still to come.
-  claim @book == old @book and @saving == old @saving and identical(@rng, old @rng)
+  claim identical(@file, old @file) and identical(@rng, old @rng)
 
   if @chosen is :season { return }
   if @scene is :at_sea(trip) and trip.is_over() { @leave_scene() } else { @start_passage() }
@@ -163,8 +156,8 @@ fn App.start_passage(edit self) {
   @scene = :at_sea(match @chosen {
     :single(mail_ship) => Passage.new(mail_ship, @swell_seed)
     :season => {
-      month = @book.season.next_month() else panic("the season is over")
-      Passage.in_season(month, @book.season.load(), @swell_seed)
+      month = @file.book.season.next_month() else panic("the season is over")
+      Passage.in_season(month, @file.book.season.load(), @swell_seed)
     }
   })
 
@@ -175,13 +168,14 @@ fn App.start_passage(edit self) {
 // Ends a season's sailing that's still under way, counts it, and goes to its receipt.
 pub fn App.cut_sailing_short(edit self) {
   claim not is_sailing(@scene)
-  claim if is_sailing(old @scene) { @scene is :finished(paper) and is_last_row(paper, @book) }
+  claim if is_sailing(old @scene) {
+    @scene is :finished(paper) and is_last_row(paper, @file.book)
+  }
 
   :at_sea(trip) = @scene else return
   if trip.month is none or trip.is_over() { return }
   ended = trip.mail_if_ended()
-  @book.record(ended.sacks)
-  @saving = :due
+  @file.record_sailing(ended.sacks)
   @scene = :finished(ended.receipt())
 }
 
@@ -209,7 +203,7 @@ pub fn App.give(edit self, order: Order) {
 
 pub fn App.advance(edit self) {
   claim if is_sailing(old @scene) and @scene is :at_sea(trip) and trip.receipt() is some(paper) {
-    is_last_row(paper, @book)
+    is_last_row(paper, @file.book)
   }
 
   if @is_paused { return }
@@ -217,28 +211,23 @@ pub fn App.advance(edit self) {
     was_over = trip.is_over()
     trip.advance()
     receipt = trip.receipt() else return
-    if not was_over and trip.month is not none {
-      @book.record(trip.mail.sacks)
-      @saving = :due
-    }
-
+    if not was_over and trip.month is not none { @file.record_sailing(trip.mail.sacks) }
     if trip.steps_since_end >= lingering_steps { @scene = :finished(receipt) }
   }
 }
 
-// Tries once to save the logbook, if it has changed since the last try.
-pub fn App.save_changes(edit self, file: Path?) {
-  if @saving is :due { @save(file) }
+// Saves once after each change. A save that failed isn't repeated, so this can run in every frame.
+pub fn App.save_if_due(edit self) {
+  if @file.saving is :due { @save_if_due_or_failed() }
 }
 
-// Tries to save the logbook, unless it's saved already. There's no file if there's no home folder.
-pub fn App.save(edit self, file: Path?) {
-  claim if old @saving is :done { @saving is :done and Logbook.save never called }
-  claim if old @saving is not :done {
-    (file is none or Logbook.save called)
-      and (@saving is :done) == (Logbook.save(@book) returned true)
+// Also repeats a save that failed, as the last chance before the game ends.
+pub fn App.save_if_due_or_failed(edit self) {
+  claim if old @file.saving is :done { @file.saving is :done and LogbookFile.save never called }
+  claim if old @file.saving is not :done {
+    LogbookFile.save called
+      and (@file.saving is :done) == (Snapshot.replace_if_unchanged returned _)
   }
 
-  if @saving is :done { return }
-  @saving = if file is some(path) and @book.save(path, edit @known) { :done } else { :failed }
+  if @file.saving is not :done { @file.save() }
 }

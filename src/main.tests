@@ -47,7 +47,7 @@ test "the receipt reaches the terminal, however near its own moment Esc is press
   // The receipt is due in 200 ms.
   Stdin.after(Duration.from_ms(10 * each(0..=30)), "\x1b")
   Stdin.after(1s, "q")
-  _ = run_on_screen(edit app, none)
+  _ = run_on_screen(edit app)
   expect Stdout.out.contains("MISSED 12")
 }
 
@@ -56,6 +56,6 @@ pub fn after_typing(take app: App, pieces: [Text], apart: Duration = 0ms) -> App
   for index, piece in pieces { Stdin.after(10ms + apart * index, piece) }
   Stdin.after(210ms, "\x03")
   start = Clock.monotonic()
-  expect run_on_screen(edit app, none) is :interrupted and Clock.monotonic() - start < 250ms
+  expect run_on_screen(edit app) is :interrupted and Clock.monotonic() - start < 250ms
   app
 }

@@ -1,8 +1,7 @@
 // What the message line says, for how long, and that it fits.
 import system { FakeDisk }
-import ./app { App }
 import ./helpers/coxswain { on_station }
-import ./helpers/game { Game, at_sea, last_sack_landed, right, up }
+import ./helpers/game { Game, at_sea, fresh_app, last_sack_landed, right, up }
 import ./helpers/screens { message, sea_screen, words_of }
 import ./helpers/tosses { let_land, would_fall_back }
 import ./ship { Ship }
@@ -217,7 +216,7 @@ test "a sack that falls back and is then spilled is only said to be overboard" {
 }
 
 test "a sack that falls back at the headland isn't offered another try" {
-  var game = Game { app: App.new(0) }
+  var game = Game { app: fresh_app(0) }
   _ = game.press("\r")
   while game.trip().distance_run() < 994.0 { game.hold_station(0.6) }
   _ = game.press(" ")

@@ -2,7 +2,7 @@
 import system { FakeDisk }
 import ./helpers/game { Game, medicines_in_air, on_season_page }
 import ./helpers/screens { words_of }
-import ./logbook
+import ./logbook_file { LogbookFile }
 import ./mate
 
 with Fs, Disk, FileInfo, FileControl = FakeDisk.new()
@@ -48,9 +48,9 @@ test "Q counts a sailing as Esc does, even in a pause or a window that's too sma
   _ = game.press(each("", "p"))
   game.session.resize(each((80, 24), (40, 10)))
   _ = game.press("q")
-  expect game.session.has_quit() and game.app.book == by_escape.app.book
+  expect game.session.has_quit() and game.app.file.book == by_escape.app.file.book
   expect words_of(on_season_page().press("")).has("July Petrel 4 0 0 8")
-  load = logbook.load("book").0.season.load()
+  load = LogbookFile.open("book").book.season.load()
   expect load.size == 24 and load[0].label == "Knitted socks" and load[0].late_from == :july
 }
 
@@ -58,12 +58,12 @@ test "a sailing that's over is counted once, however it's left" {
   var game = on_season_page()
   _ = game.press("\r")
   game.toss(12, trip => mate.is_good_moment(trip))
-  counted = game.app.book
+  counted = game.app.file.book
   expect counted.season.delivered() == 12
   expect game.wait(12).lines()[23].trim_end().ends_with("Esc receipt  Q quit")
   _ = game.press(each("", "\x1b", "q"))
   _ = game.wait(40)
-  expect game.app.book == counted
+  expect game.app.file.book == counted
 }
 
 // Says that the screen doesn't offer R, and that pressing it changes nothing.
@@ -73,7 +73,7 @@ fn Game.ignores_r(edit self) -> Bool {
   not screen.contains("R again")
     and @press("rR") == screen
     and @app.scene == before.scene
-    and @app.book == before.book
+    and @app.file.book == before.file.book
 }
 
 test "R gives no second try anywhere in a season" {

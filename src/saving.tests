@@ -2,7 +2,7 @@
 import system { FakeDisk }
 import ./helpers/game { down, on_season_page, up }
 import ./helpers/screens { words_of }
-import ./logbook
+import ./logbook_file { LogbookFile }
 import ./mate
 
 with Fs, Disk, FileInfo, FileControl = FakeDisk.new()
@@ -42,6 +42,6 @@ test "whatever is pressed, the file has the logbook that's on the screen" (keys:
   for key in keys {
     _ = game.press(["\r", "\r", "\x1b", "\x1b", up, down, "p", " ", "r"][key % 9])
     _ = game.wait(1)
-    expect logbook.load("book").0 == game.app.book
+    expect LogbookFile.open("book").book == game.app.file.book
   }
 }

@@ -1,8 +1,9 @@
 // R starts a single passage again. no_second_tries.tests covers R in a season.
 import system { FakeDisk }
 import extra/tui
-import ./app { App }
-import ./helpers/game { Game, at_headland, at_sea, down, left, medicines_in_air, right, up }
+import ./helpers/game {
+  Game, at_headland, at_sea, down, fresh_app, left, medicines_in_air, right, up,
+}
 import ./helpers/screens { message, words_of }
 import ./helpers/tosses { would_splash }
 import ./passage { Passage }
@@ -170,7 +171,7 @@ test "whatever the dropped try was, the same keys at the same moments give the s
   dropped: Strokes,
   strokes: Strokes,
 ) {
-  var game = Game { app: App.new(seed) }
+  var game = Game { app: fresh_app(seed) }
   _ = game.press("{down.repeat(line % 3)}\r")
   var first_try = copy game
   _ = game.play(dropped)

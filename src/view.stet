@@ -14,7 +14,7 @@ const min_rows = 24
 const steps_a_frame = 2
 
 // This runs again after every key or timer, so the state changes only inside a handler.
-pub fn show(edit app: App, logbook_file: Path?) {
+pub fn show(edit app: App) {
   ui.with_size((columns, rows) => {
     if columns < min_columns or rows < min_rows {
       // Nothing here starts the clock, so a passage waits until the player can see it.
@@ -31,18 +31,18 @@ pub fn show(edit app: App, logbook_file: Path?) {
   }
 
   // This does nothing unless a handler above has just changed the logbook.
-  app.save_changes(logbook_file)
+  app.save_if_due()
 }
 
 fn draw(edit frame: tui.Frame, app: App) {
   match app.scene {
     :harbor => harbor_view.draw(edit frame, app.chosen)
-    :season_page => season_view.draw(edit frame, app.book, app.saving is :failed)
+    :season_page => season_view.draw(edit frame, app.file.book, app.file.saving is :failed)
     :at_sea(trip) => sea_view.draw(edit frame, trip, app.is_paused)
     :finished(receipt) => match app.chosen {
       :single(mail_ship) => receipt_view.draw(edit frame, mail_ship, receipt)
       :season => {
-        sailing = app.book.season.sailed.last() else panic("a sailing wasn't counted")
+        sailing = app.file.book.season.sailed.last() else panic("a sailing wasn't counted")
         receipt_view.draw(edit frame, sailing.month.ship, receipt, sailing)
       }
     }

@@ -1,4 +1,5 @@
 // Sailings for tests, in which each sack ends as the test says.
+import ../logbook { Logbook }
 import ../mail { Sack }
 
 pub type Fate = exchanged | soaked | missed
@@ -23,4 +24,15 @@ pub fn applied(load: [Sack], fates: [Fate]) -> List<Sack> {
       },
     }
   })
+}
+
+// The logbook after these sailings, with a fresh season whenever one ends.
+pub fn logbook_after(sailings: [List<Fate>]) -> Logbook {
+  var book = Logbook.new()
+  for ends in sailings {
+    if book.season.is_over() { book.start_season() }
+    book.record(applied(book.season.load(), ends))
+  }
+
+  book
 }

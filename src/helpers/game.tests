@@ -2,7 +2,7 @@
 import extra/term_ui as ui
 import extra/tui
 import ../app { App }
-import ../logbook
+import ../logbook_file { LogbookFile }
 import ../mate
 import ../passage { Passage }
 import ../view
@@ -13,11 +13,14 @@ pub const down = "\x1b[B"
 pub const right = "\x1b[C"
 pub const left = "\x1b[D"
 
-pub data Game { app: App = App.new(1), session: ui.Session = ui.Session.new((80, 24)) }
+pub data Game { app: App = fresh_app(1), session: ui.Session = ui.Session.new((80, 24)) }
+
+// The seed chooses the swells.
+pub fn fresh_app(seed: u64) -> App { App.new(seed, LogbookFile.new("book")) }
 
 pub fn Game.frame(edit self) -> tui.Frame {
   edit app = @app
-  @session.render((edit provider) => with ui.View = edit provider { view.show(edit app, "book") })
+  @session.render((edit provider) => with ui.View = edit provider { view.show(edit app) })
 }
 
 // Returns the text on the screen after these keys are typed. An Esc among them is pressed alone,
@@ -82,8 +85,7 @@ pub fn at_sea() -> Game {
 
 // Starts the game with whatever logbook has been saved, and opens the season.
 pub fn on_season_page() -> Game {
-  (book, known) = logbook.load("book")
-  var game = Game { app: App.new(1, book, known) }
+  var game = Game { app: App.new(1, LogbookFile.open("book")) }
   _ = game.press("w\r")
   game
 }
