@@ -1,4 +1,6 @@
-// Which screen the player is on. This module knows nothing about the terminal.
+// The game's whole state, and the moves from one screen to the next. It starts each passage, runs
+// or pauses it, and counts a season's sailing in the logbook as soon as that ends. It knows nothing
+// about the terminal.
 import file_changes { Snapshot }
 import random
 import ./logbook { Logbook }
@@ -18,11 +20,13 @@ pub const choices: List<Choice> = Ship.all.map(ship => Choice.single(ship)) + [C
 pub type Scene = harbor | season_page | at_sea(Passage) | finished(Receipt)
 
 pub type App {
+  // It can only change in the harbor, so on any other screen it says what's being played.
   pub readonly chosen: Choice = :single(:petrel),
   pub readonly scene: Scene = :harbor,
   pub readonly is_paused: Bool = false,
   pub readonly file: LogbookFile,
-  // How many times a passage has been started, or started again.
+  // How many times a passage has been started, or started again. No rule depends on it: it's only
+  // for view.stet, which names each try's timer by it.
   pub readonly tries: Size = 0,
   // Gives each passage a swell of its own.
   rng: random.Rng,
@@ -69,6 +73,8 @@ spec fn keeps_the_book(before: App, after: App) -> Bool {
   }
 }
 
+// The claims' own word for App.is_sailing_under_way. It goes by the passage alone, and is kept
+// apart so that one slip can't change both.
 spec fn is_sailing(scene: Scene) -> Bool {
   scene is :at_sea(trip) and trip.month is not none and not trip.is_over()
 }
@@ -96,6 +102,13 @@ pub fn App.new(seed: u64, take file: LogbookFile = LogbookFile.new(none)) -> App
   App { file, rng: random.new(seed) }
 }
 
+fn App.is_season_chosen(self) -> Bool { @chosen is :season }
+
+// Says whether the launch is out on a season's sailing that's still to be counted.
+fn App.is_sailing_under_way(self) -> Bool {
+  @is_season_chosen() and @scene is :at_sea(trip) and not trip.is_over()
+}
+
 // Moves down the harbor's list, or up it if `by` is negative, and goes around at its ends.
 pub fn App.choose(edit self, by: Int) {
   require @scene is :harbor
@@ -108,9 +121,9 @@ pub fn App.choose(edit self, by: Int) {
 pub fn App.go_ahead(edit self) {
   require @scene is :harbor | :season_page
 
-  if @chosen is :season and @scene is :harbor {
+  if @is_season_chosen() and @scene is :harbor {
     @scene = :season_page
-  } else if @chosen is :season and @file.book.season.is_over() {
+  } else if @is_season_chosen() and @file.book.season.is_over() {
     @file.start_season()
   } else {
     @cast_off()
@@ -145,8 +158,8 @@ pub fn App.try_again(edit self) {
   // The dropped try counts for nothing, and doesn't change the swells that are still to come.
   claim identical(@file, old @file) and identical(@rng, old @rng)
 
-  if @chosen is :season { return }
-  if @scene is :at_sea(trip) and trip.is_over() { @leave_scene() } else { @start_passage() }
+  if @is_season_chosen() { return }
+  if @scene is :at_sea(trip) and trip.is_over() { @end_passage() } else { @start_passage() }
 }
 
 fn App.start_passage(edit self) {
@@ -165,6 +178,24 @@ fn App.start_passage(edit self) {
   @tries += 1
 }
 
+// Does what Esc does at sea. A season's sailing is cut short and counted, a single passage is given
+// up, and either goes straight to its receipt if it's over already.
+pub fn App.end_passage(edit self) {
+  require @scene is :at_sea(_)
+
+  claim (@scene is :finished(_))
+    == (old @scene is :at_sea(trip) and (trip.is_over() or trip.month is not none))
+  claim @scene is not :at_sea(_)
+
+  if @is_sailing_under_way() {
+    @cut_sailing_short()
+  } else if @scene is :at_sea(trip) and trip.receipt() is some(paper) {
+    @scene = :finished(paper)
+  } else {
+    @scene = :harbor
+  }
+}
+
 // Ends a season's sailing that's still under way, counts it, and goes to its receipt.
 pub fn App.cut_sailing_short(edit self) {
   claim not is_sailing(@scene)
@@ -172,26 +203,20 @@ pub fn App.cut_sailing_short(edit self) {
     @scene is :finished(paper) and is_last_row(paper, @file.book)
   }
 
-  :at_sea(trip) = @scene else return
-  if trip.month is none or trip.is_over() { return }
-  ended = trip.mail_if_ended()
-  @file.record_sailing(ended.sacks)
-  @scene = :finished(ended.receipt())
+  if @is_sailing_under_way() and @scene is :at_sea(trip) {
+    ended = trip.mail_if_ended()
+    @file.record_sailing(ended.sacks)
+    @scene = :finished(ended.receipt())
+  }
 }
 
-// Goes from a passage that's over, or any sailing of a season, to its receipt. Goes from a season's
-// receipt to the season's page, and from anywhere else to the harbor.
-pub fn App.leave_scene(edit self) {
-  claim (@scene is :finished(_))
-    == (old @scene is :at_sea(trip) and (trip.is_over() or trip.month is not none))
-  claim @scene is not :at_sea(_)
+// Goes from a season's receipt to the season's page, and from any other page to the harbor.
+pub fn App.leave_page(edit self) {
+  require @scene is :season_page | :finished(_)
 
-  match @scene {
-    :at_sea(trip) if trip.receipt() is some(paper) => @scene = :finished(paper)
-    :at_sea(trip) if trip.month is not none => @cut_sailing_short()
-    :finished(_) if @chosen is :season => @scene = :season_page
-    else => @scene = :harbor
-  }
+  claim @scene is :season_page | :harbor
+
+  @scene = if @is_season_chosen() and @scene is :finished(_) { :season_page } else { :harbor }
 }
 
 pub fn App.toggle_pause(edit self) { @is_paused = not @is_paused }
@@ -207,11 +232,11 @@ pub fn App.advance(edit self) {
   }
 
   if @is_paused { return }
+  was_under_way = @is_sailing_under_way()
   if edit @scene is :at_sea(trip) {
-    was_over = trip.is_over()
     trip.advance()
     receipt = trip.receipt() else return
-    if not was_over and trip.month is not none { @file.record_sailing(trip.mail.sacks) }
+    if was_under_way { @file.record_sailing(trip.mail.sacks) }
     if trip.steps_since_end >= lingering_steps { @scene = :finished(receipt) }
   }
 }

@@ -32,7 +32,7 @@ test "the end of each passage stays in view for a moment before the receipt" {
     expect app.scene is :at_sea(_)
     app.advance()
     expect app.scene is :finished(_)
-    app.leave_scene()
+    app.leave_page()
   }
 }
 

@@ -4,6 +4,7 @@ import file_changes { Snapshot }
 import io
 import ./logbook { Logbook }
 import ./mail { Sack }
+import ./season
 
 // A logbook takes a few hundred bytes, so there's no need to read all of a huge file.
 const max_file_bytes = 65_536
@@ -46,6 +47,8 @@ pub fn LogbookFile.open(path: Path) -> LogbookFile fails io.Error | NotALogbook 
 
 pub fn LogbookFile.record_sailing(edit self, sacks: [Sack]) {
   proved require @book.season.is_load(sacks), every sack in sacks { sack.place is not :air }
+
+  claim season.counted(old @book.season, @book.season, sacks) and @saving is :due
 
   @book.record(sacks)
   @saving = :due

@@ -44,7 +44,7 @@ test "Esc lets a sack in the air land and count, even in a pause" {
 
 test "Q counts a sailing as Esc does, even in a pause or a window that's too small" {
   var game = medicines_in_air(on_season_page()), by_escape = copy game
-  by_escape.app.leave_scene()
+  by_escape.app.end_passage()
   _ = game.press(each("", "p"))
   game.session.resize(each((80, 24), (40, 10)))
   _ = game.press("q")

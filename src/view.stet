@@ -54,13 +54,13 @@ fn handle_input(edit app: App) {
     :harbor => handle_harbor(edit app)
     :season_page => {
       if ui.is_pressed(:enter) { app.go_ahead() }
-      if ui.is_pressed(:escape) { app.leave_scene() }
+      if ui.is_pressed(:escape) { app.leave_page() }
     }
     :at_sea(_) => handle_sea(edit app)
     // Space isn't used here, since a toss that came a moment too late would dismiss the receipt.
     :finished(_) => {
       if is_letter_pressed('r') { app.try_again() }
-      if ui.is_pressed(:enter) or ui.is_pressed(:escape) { app.leave_scene() }
+      if ui.is_pressed(:enter) or ui.is_pressed(:escape) { app.leave_page() }
     }
   }
 }
@@ -81,7 +81,7 @@ fn handle_sea(edit app: App) {
   if ui.is_pressed(:char(' ')) { app.give(:toss) }
   if is_letter_pressed('p') { app.toggle_pause() }
   if is_letter_pressed('r') { app.try_again() }
-  if ui.is_pressed(:escape) { app.leave_scene() }
+  if ui.is_pressed(:escape) { app.end_passage() }
 
   period = Duration.from_float_seconds(motion.seconds(steps_a_frame)) else panic("it's a constant")
 
