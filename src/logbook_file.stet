@@ -55,6 +55,8 @@ pub fn LogbookFile.record_sailing(edit self, sacks: [Sack]) {
 }
 
 pub fn LogbookFile.start_season(edit self) {
+  require @book.season.is_over()
+
   @book.start_season()
   @saving = :due
 }
