@@ -1,10 +1,10 @@
 // The screen during a passage.
 import extra/tui { Frame, Style }
+import ./above_view
+import ./astern_view
 import ./gauges_view
 import ./messages_view
 import ./passage { Passage }
-import ./above_view
-import ./astern_view
 
 pub fn draw(edit frame: Frame, trip: Passage, is_paused: Bool) {
   draw_heading(edit frame, trip)
