@@ -27,6 +27,16 @@ test "the arrows and their letters work the engine and the rudder" {
   expect game.trip().launch.rudder.order == 0
 }
 
+test "the first keys in README.md lead to the screen that it shows" {
+  var game = at_sea()
+  _ = game.press(right.repeat(4))
+  _ = game.wait(50)
+  screen = game.press("p")
+  expect screen.contains("ENGINE ━━━━━━━━━━━◆········· 12.3 kn")
+  expect screen.contains("RUDDER ↑in ······◆······ out↓")
+  expect screen.contains("Paused. Press P to go on.")
+}
+
 test "the game keeps real time" {
   var game = at_sea()
   expect game.wait(250).contains("headland  936 m")
